@@ -1,0 +1,14 @@
+# Notes
+
+## Open questions about the spec
+- **Is an order with a NaN in it partial or broken?** Here it's broken, because a value has to tie with itself. Rust would call it partial, but such a value can't be found again in a sorted map.
+- **May an ordering cycle pass through ties?** Here it may not: each sample is less than the next, and the last is less than the first. A loop that needs a tie is reported under the law that it breaks. `a < a` and `a < b < a` count as cycles, so that none is shorter than the one reported.
+- **Does a bad hash or a bad equality make the order broken?** Here it doesn't, unless equal values fail to tie. The fault is reported, and the order is classified on its own merits.
+
+## Rules that must always hold
+1. Every counterexample breaks the law that it names when I call my functions on it again.
+2. If my samples break a law, I'm told so.
+3. A reported ordering cycle is a shortest one among my samples.
+4. Unequal values that share a hash are never treated as a fault.
+5. My order is called total, weak or partial only if it is so on all my samples, and broken only if it's none of those.
+6. The samples that are blamed most are those in the most violations, whatever order I list them in.
