@@ -3,8 +3,53 @@
 
 pub module
 
+import ./answers { Answers }
 import ./definitions
 import ./ordering
+import ./violations
 
 pub type Law = definitions.Law
+pub type Shape = definitions.Shape
 pub type Ordering = ordering.Ordering
+
+// A broken law, and a counterexample to it.
+pub data Finding {
+  law: Law,
+  // Where the counterexample's values are among the samples. They're the law's a, b and c.
+  positions: List<Size>,
+}
+
+pub type Report<T> {
+  pub readonly samples: List<T>,
+  // One for each broken law, in the order of `Law.all`.
+  pub readonly findings: List<Finding>,
+}
+
+// Checks every law on every combination of the samples. The functions have to be pure, since a
+// counterexample would be no use if they could answer differently the next time.
+pub fn check<T>(
+  take samples: List<T>,
+  equal: pure fn(T, T) -> Bool,
+  compare: pure fn(T, T) -> Ordering,
+  hash: pure fn(T) -> u64,
+) -> Report<T> {
+  answers = Answers.tabulate(samples, equal, compare, hash)
+  var findings = List<Finding>()
+  for law in Law.all {
+    if violations.counterexample(answers, law) is some(positions) {
+      findings.push(Finding { law, positions })
+    }
+  }
+
+  Report { samples, findings }
+}
+
+// Returns what was found against this law, or none if the samples keep it.
+pub fn Report.finding(self, law: Law) -> Finding? {
+  @findings.first_where(finding => finding.law == law)
+}
+
+// Returns the values of a counterexample in this report.
+pub fn Report.values<T: Copy>(self, finding: Finding) -> List<T> {
+  finding.positions.map(position => @samples[position])
+}

@@ -1,0 +1,34 @@
+// The table of what the author's functions answered. The rest of the package reads only this, and
+// knows a sample by its position.
+import ./ordering { Ordering }
+
+pub type Answers {
+  pub readonly size: Size,
+  equalities: List<List<Bool>>,
+  comparisons: List<List<Ordering>>,
+  hashes: List<u64>,
+}
+  claim @equalities.size == @size and every row in @equalities { row.size == @size }
+  claim @comparisons.size == @size and every row in @comparisons { row.size == @size }
+  claim @hashes.size == @size
+
+// Calls `equal` and `compare` on every pair, both ways round, and on each sample with itself.
+pub fn Answers.tabulate<T>(
+  samples: [T],
+  equal: pure fn(T, T) -> Bool,
+  compare: pure fn(T, T) -> Ordering,
+  hash: pure fn(T) -> u64,
+) -> Answers {
+  Answers {
+    size: samples.size,
+    equalities: samples.map(a => samples.map(b => equal(a, b))),
+    comparisons: samples.map(a => samples.map(b => compare(a, b))),
+    hashes: samples.map(a => hash(a)),
+  }
+}
+
+pub fn Answers.equal(self, a: Size, b: Size) -> Bool { @equalities[a][b] }
+pub fn Answers.compare(self, a: Size, b: Size) -> Ordering { @comparisons[a][b] }
+pub fn Answers.is_less(self, a: Size, b: Size) -> Bool { @compare(a, b) == :less }
+pub fn Answers.is_tied(self, a: Size, b: Size) -> Bool { @compare(a, b) == :tied }
+pub fn Answers.hash(self, a: Size) -> u64 { @hashes[a] }

@@ -1,0 +1,75 @@
+// Mistakes that people make in real comparators, checked as a user of the package would.
+import laws { Law, Ordering, Report }
+
+fn broken_laws<T>(report: Report<T>) -> List<Law> { report.findings.map(finding => finding.law) }
+
+fn counterexample<T: Copy>(report: Report<T>, law: Law) -> List<T>? {
+  report.values(try report.finding(law))
+}
+
+fn check_comparator(
+  take samples: List<Int>,
+  compare: pure fn(Int, Int) -> Ordering,
+) -> Report<Int> {
+  laws.check(samples, (a, b) => a == b, compare, u64.wrap)
+}
+
+fn is_near(a: Int, b: Int) -> Bool { (a - b).abs() < 5 }
+
+test "the integers keep every law" {
+  expect check_comparator([3, -1, 3, Int.min_value(), Int.max_value()], Ordering.of).findings == []
+}
+
+test "unequal values may share a hash" {
+  expect laws.check([1, 2, 3], (a, b) => a == b, Ordering.of, _ => 7).findings == []
+}
+
+test "equality ignores case, but the hash and the comparison don't" {
+  words: List<Text> = ["ant", "Bee", "bee"]
+  report = laws.check(words, (a, b) => a.equals_no_case_ascii(b), Ordering.of, a => u64(a[0]))
+  expect broken_laws(report) == [:equal_hashes, :equal_ties]
+  expect counterexample(report, :equal_hashes) == ["Bee", "bee"]
+}
+
+test "equality tests only for a prefix" {
+  words: List<Text> = ["car", "cart"]
+  report = laws.check(words, (a, b) => a.starts_with(b), (_, _) => :tied, _ => 0)
+  expect broken_laws(report) == [:equal_symmetric]
+  expect counterexample(report, :equal_symmetric) == ["cart", "car"]
+}
+
+test "values within a tolerance count as the same" {
+  report = laws.check(
+    [50, 100, 104, 108],
+    is_near,
+    (a, b) => if is_near(a, b) { :tied } else { Ordering.of(a, b) },
+    _ => 0,
+  )
+
+  expect broken_laws(report) == [:equal_transitive, :ties_alike]
+  expect counterexample(report, :equal_transitive) == [100, 104, 108]
+  expect counterexample(report, :ties_alike) == [100, 104, 108]
+}
+
+test "a comparator never answers that values tie" {
+  report = check_comparator([1, 2], (a, b) => if a < b { :less } else { :greater })
+  expect broken_laws(report) == [:compare_reflexive]
+  expect counterexample(report, :compare_reflexive) == [1]
+}
+
+test "a comparator never answers less" {
+  report = check_comparator([1, 2], (a, b) => if a > b { :greater } else { :tied })
+  expect broken_laws(report) == [:compare_symmetric]
+  expect counterexample(report, :compare_symmetric) == [1, 2]
+}
+
+test "a comparator subtracts, and overflows" {
+  report = check_comparator([-100, 0, 100], (a, b) => Ordering.of_sign(i8.wrap(a - b)))
+  expect counterexample(report, :less_transitive) == [-100, 0, 100]
+}
+
+test "floats have a NaN and two zeros" {
+  report = laws.check([0.0, -0.0, 0.0 / 0.0], (a, b) => a == b, Ordering.of, x => x.bits())
+  expect broken_laws(report) == [:equal_reflexive, :equal_hashes, :compare_reflexive]
+  expect report.findings.map(finding => finding.positions) == [[2], [0, 1], [2]]
+}
