@@ -3,15 +3,16 @@
 // A counterexample never names a sample twice. Whenever one could, a law about fewer values is
 // broken too, and that says the same thing more simply.
 import ./answers { Answers }
+import ./cycles
 import ./definitions { Law }
 
-// Returns the positions of the earliest samples that break the law, in the law's own order.
+// Returns the positions of the earliest samples that break the law, or of a shortest cycle.
 pub fn counterexample(answers: Answers, law: Law) -> List<Size>? {
   match law.shape {
     :single => first_single(answers, law)
     :pair => first_pair(answers, law)
     :triple => first_triple(answers, law)
-    :cycle => none
+    :cycle => cycles.shortest_cycle(answers)
   }
 }
 

@@ -63,9 +63,26 @@ test "a comparator never answers less" {
   expect counterexample(report, :compare_symmetric) == [1, 2]
 }
 
+test "a sort's test uses <= in place of <" {
+  report = check_comparator([1, 2], (a, b) => Ordering.of_before(a <= b, b <= a))
+  expect broken_laws(report) == [:compare_reflexive, :no_cycles]
+  expect counterexample(report, :no_cycles) == [1]
+}
+
+test "a value goes first if either of its fields is smaller" {
+  report = check_comparator([11, 13, 22], (a, b) => {
+    Ordering.of_before(a / 10 < b / 10 or a % 10 < b % 10, b / 10 < a / 10 or b % 10 < a % 10)
+  })
+
+  expect broken_laws(report) == [:compare_symmetric, :no_cycles]
+  expect counterexample(report, :no_cycles) == [13, 22]
+}
+
 test "a comparator subtracts, and overflows" {
   report = check_comparator([-100, 0, 100], (a, b) => Ordering.of_sign(i8.wrap(a - b)))
+  expect broken_laws(report) == [:less_transitive, :no_cycles]
   expect counterexample(report, :less_transitive) == [-100, 0, 100]
+  expect counterexample(report, :no_cycles) == [-100, 0, 100]
 }
 
 test "floats have a NaN and two zeros" {
