@@ -4,17 +4,18 @@ import ./ordering { Ordering }
 // The values that it takes to break a law.
 pub type Shape = single | pair | triple | cycle
 
-pub table Law       | shape: Shape | statement: Str {
-  equal_reflexive   | :single      | "A value must equal itself"
-  equal_symmetric   | :pair        | "If a equals b, then b must equal a"
-  equal_transitive  | :triple      | "If a equals b and b equals c, then a must equal c"
-  equal_hashes      | :pair        | "Equal values must have the same hash"
-  equal_ties        | :pair        | "Equal values must tie"
-  compare_reflexive | :single      | "A value must tie with itself"
-  compare_symmetric | :pair        | "Swapping two values must reverse their comparison"
-  less_transitive   | :triple      | "If a < b and b < c, then a < c"
-  ties_alike        | :triple      | "Tied values must compare alike with any other"
-  no_cycles         | :cycle       | "A chain of rising values must not return to its start"
+// Breaking a law of order makes the order broken.
+pub table Law       | shape: Shape | of_order: Bool | statement: Str {
+  equal_reflexive   | :single      | false          | "A value must equal itself"
+  equal_symmetric   | :pair        | false          | "If a equals b, then b must equal a"
+  equal_transitive  | :triple      | false          | "If a equals b and b equals c, then a must equal c"
+  equal_hashes      | :pair        | false          | "Equal values must have the same hash"
+  equal_ties        | :pair        | true           | "Equal values must tie"
+  compare_reflexive | :single      | true           | "A value must tie with itself"
+  compare_symmetric | :pair        | true           | "Swapping two values must reverse their comparison"
+  less_transitive   | :triple      | true           | "If a < b and b < c, then a < c"
+  ties_alike        | :triple      | true           | "Tied values must compare alike with any other"
+  no_cycles         | :cycle       | true           | "A chain of rising values must not return to its start"
 }
 
 // Calls the functions on these values, and says whether their answers break the law. That turns a

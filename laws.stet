@@ -5,12 +5,14 @@ pub module
 
 import ./answers { Answers }
 import ./definitions
+import ./kinds
 import ./ordering
 import ./violations
 
 pub type Law = definitions.Law
 pub type Shape = definitions.Shape
 pub type Ordering = ordering.Ordering
+pub type OrderKind = kinds.OrderKind
 
 // A broken law, and a counterexample to it.
 pub data Finding {
@@ -23,6 +25,11 @@ pub type Report<T> {
   pub readonly samples: List<T>,
   // One for each broken law, in the order of `Law.all`.
   pub readonly findings: List<Finding>,
+  // This judges the comparison alone. An order can be total while the hash is wrong.
+  pub readonly order: OrderKind,
+  // The positions of two samples that are unordered, if the order is partial, or that tie without
+  // being equal, if it's weak.
+  pub readonly limiting_pair: (Size, Size)?,
 }
 
 // Checks every law on every combination of the samples. The functions have to be pure, since a
@@ -41,7 +48,13 @@ pub fn check<T>(
     }
   }
 
-  Report { samples, findings }
+  (order, limiting_pair) = if findings.any(finding => finding.law.of_order) {
+    (OrderKind.broken, none)
+  } else {
+    kinds.classify_lawful(answers)
+  }
+
+  Report { samples, findings, order, limiting_pair }
 }
 
 // Returns what was found against this law, or none if the samples keep it.
