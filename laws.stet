@@ -4,6 +4,7 @@
 pub module
 
 import ./answers { Answers }
+import ./blame
 import ./definitions
 import ./kinds
 import ./ordering
@@ -13,12 +14,15 @@ pub type Law = definitions.Law
 pub type Shape = definitions.Shape
 pub type Ordering = ordering.Ordering
 pub type OrderKind = kinds.OrderKind
+pub type Suspect = blame.Suspect
 
 // A broken law, and a counterexample to it.
 pub data Finding {
   law: Law,
   // Where the counterexample's values are among the samples. They're the law's a, b and c.
   positions: List<Size>,
+  // How many sets of samples break the law. It's none for cycles, which aren't counted.
+  violation_count: Int?,
 }
 
 pub type Report<T> {
@@ -30,6 +34,8 @@ pub type Report<T> {
   // The positions of two samples that are unordered, if the order is partial, or that tie without
   // being equal, if it's weak.
   pub readonly limiting_pair: (Size, Size)?,
+  // Each sample that's in a violation, beginning with those that are in the most.
+  pub readonly suspects: List<Suspect>,
 }
 
 // Checks every law on every combination of the samples. The functions have to be pure, since a
@@ -41,10 +47,11 @@ pub fn check<T>(
   hash: pure fn(T) -> u64,
 ) -> Report<T> {
   answers = Answers.tabulate(samples, equal, compare, hash)
-  var findings = List<Finding>()
+  var findings = List<Finding>(), blame_by_sample = List.filled(samples.size, 0)
   for law in Law.all {
     if violations.counterexample(answers, law) is some(positions) {
-      findings.push(Finding { law, positions })
+      violation_count = blame.count_violations(answers, law, edit blame_by_sample)
+      findings.push(Finding { law, positions, violation_count })
     }
   }
 
@@ -54,7 +61,7 @@ pub fn check<T>(
     kinds.classify_lawful(answers)
   }
 
-  Report { samples, findings, order, limiting_pair }
+  Report { samples, findings, order, limiting_pair, suspects: blame.rank(blame_by_sample) }
 }
 
 // Returns what was found against this law, or none if the samples keep it.

@@ -47,7 +47,7 @@ fn first_triple(answers: Answers, law: Law) -> List<Size>? {
   none
 }
 
-fn single_breaks(answers: Answers, law: Law, a: Size) -> Bool {
+pub fn single_breaks(answers: Answers, law: Law, a: Size) -> Bool {
   match law {
     :equal_reflexive => not answers.equal(a, a)
     :compare_reflexive => not answers.is_tied(a, a)
@@ -55,7 +55,7 @@ fn single_breaks(answers: Answers, law: Law, a: Size) -> Bool {
   }
 }
 
-fn pair_breaks(answers: Answers, law: Law, a: Size, b: Size) -> Bool {
+pub fn pair_breaks(answers: Answers, law: Law, a: Size, b: Size) -> Bool {
   a != b and match law {
     :equal_symmetric => answers.equal(a, b) and not answers.equal(b, a)
     :equal_hashes => answers.equal(a, b) and answers.hash(a) != answers.hash(b)
@@ -63,6 +63,10 @@ fn pair_breaks(answers: Answers, law: Law, a: Size, b: Size) -> Bool {
     :compare_symmetric => answers.compare(b, a) != answers.compare(a, b).reversed()
     else => panic("the law isn't about two values")
   }
+}
+
+pub fn triple_breaks(answers: Answers, law: Law, a: Size, b: Size, c: Size) -> Bool {
+  can_start_triple(answers, law, a, b) and completes_triple(answers, law, a, b, c)
 }
 
 // The test of a triple is in two halves, so that most pairs need no pass over the third samples.

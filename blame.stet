@@ -1,0 +1,82 @@
+// Counts violations, and ranks the samples by how many they're in.
+//
+// A violation is a law and a set of samples that breaks it. The set counts once, however many of
+// its arrangements break the law, so the counts don't depend on how the samples are listed.
+import ./answers { Answers }
+import ./definitions { Law }
+import ./violations { pair_breaks, single_breaks, triple_breaks }
+
+// A sample, and the number of violations that it's in.
+pub data Suspect { position: Size, violations: Int }
+
+// Returns the number of violations of the law, and adds one to the blame of each sample in each.
+//
+// Cycles aren't counted. There can be exponentially many, and a shortest one always holds a
+// violation of another law, which is counted.
+pub fn count_violations(answers: Answers, law: Law, edit blame: [Int]) -> Int? {
+  match law.shape {
+    :single => count_singles(answers, law, edit blame)
+    :pair => count_pairs(answers, law, edit blame)
+    :triple => count_triples(answers, law, edit blame)
+    :cycle => none
+  }
+}
+
+// Returns the samples that have any blame, the most blamed first, and then the earliest.
+pub fn rank(blame: [Int]) -> List<Suspect> {
+  var suspects = List<Suspect>()
+  for position, violations in blame {
+    if violations > 0 { suspects.push(Suspect { position, violations }) }
+  }
+
+  suspects.sort_with((a, b) => a.violations > b.violations)
+  suspects
+}
+
+fn count_singles(answers: Answers, law: Law, edit blame: [Int]) -> Int {
+  var count = 0
+  for a in 0..answers.size {
+    if not single_breaks(answers, law, a) { continue }
+    count += 1
+    blame[a] += 1
+  }
+
+  count
+}
+
+fn count_pairs(answers: Answers, law: Law, edit blame: [Int]) -> Int {
+  var count = 0
+  for a in 0..answers.size {
+    for b in 0..a {
+      if not (pair_breaks(answers, law, a, b) or pair_breaks(answers, law, b, a)) { continue }
+      count += 1
+      for position in [a, b] { blame[position] += 1 }
+    }
+  }
+
+  count
+}
+
+fn count_triples(answers: Answers, law: Law, edit blame: [Int]) -> Int {
+  var count = 0
+  for a in 0..answers.size {
+    for b in 0..a {
+      for c in 0..b {
+        if not some_arrangement_breaks(answers, law, a, b, c) { continue }
+        count += 1
+        for position in [a, b, c] { blame[position] += 1 }
+      }
+    }
+  }
+
+  count
+}
+
+fn some_arrangement_breaks(answers: Answers, law: Law, a: Size, b: Size, c: Size) -> Bool {
+  triple_breaks(answers, law, a, b, c)
+    or triple_breaks(answers, law, a, c, b)
+    or triple_breaks(answers, law, b, a, c)
+    or triple_breaks(answers, law, b, c, a)
+    or triple_breaks(answers, law, c, a, b)
+    or triple_breaks(answers, law, c, b, a)
+}
