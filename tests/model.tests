@@ -1,0 +1,215 @@
+// Compares reports with a slow model, on functions whose every answer is chosen by the test.
+import laws { Law, OrderKind, Ordering, Report }
+import random
+
+// The values are the numbers from 0, and the functions look their answers up.
+data World { equal: List<List<Bool>>, compare: List<List<Ordering>>, hash: List<u64> }
+
+fn World.values(self) -> List<Int> { List.filled_by(@hash.size, i => i) }
+
+fn World.check(self, take samples: List<Int>) -> Report<Int> {
+  laws.check(samples, (a, b) => @equal[a][b], (a, b) => @compare[a][b], a => @hash[a])
+}
+
+fn World.replay(self, law: Law, values: [Int]) -> Bool {
+  law.is_broken_by(values, (a, b) => @equal[a][b], (a, b) => @compare[a][b], a => @hash[a])
+}
+
+// Returns every list of this many different values.
+fn World.arrangements(self, size: Int) -> List<List<Int>> {
+  if size == 0 { return [[]] }
+  @arrangements(size - 1).flat_map(start => {
+    @values().filter(value => not start.has(value)).map(value => start + [value])
+  })
+}
+
+fn World.violations(self, law: Law) -> Set<List<Int>> {
+  candidates = @arrangements(1) + @arrangements(2) + @arrangements(3)
+  Set.of(candidates.filter(values => @replay(law, values)).map(values => values.sorted()))
+}
+
+// Follows walks of one step, then of two and so on, until one ends where it began.
+fn World.shortest_cycle_size(self) -> Int? {
+  values = @values()
+  var walks = values.map(a => values.map(b => a == b))
+  for size in 1..=values.size {
+    walks = walks.map(row => values.map(c => values.any(b => row[b] and @compare[b][c] == :less)))
+    if values.any(a => walks[a][a]) { return size }
+  }
+
+  none
+}
+
+fn World.is_at_most(self, a: Int, b: Int) -> Bool { @compare[a][b] is :less | :tied }
+
+// This goes by the textbook's definitions, and not by the package's laws.
+fn World.kind(self) -> OrderKind {
+  values = @values()
+  pairs = values.flat_map(a => values.map(b => (a, b)))
+  is_preorder = pairs.all(((a, b)) => {
+    (a != b or @is_at_most(a, b))
+      and (@compare[a][b] == :tied) == (@is_at_most(a, b) and @is_at_most(b, a))
+      and (@compare[a][b] == :greater) == (not @is_at_most(a, b) and @is_at_most(b, a))
+      and values.all(c => not (@is_at_most(a, b) and @is_at_most(b, c)) or @is_at_most(a, c))
+  })
+
+  if not is_preorder or pairs.any(((a, b)) => @equal[a][b] and @compare[a][b] != :tied) {
+    :broken
+  } else if pairs.any(((a, b)) => not @is_at_most(a, b) and not @is_at_most(b, a)) {
+    :partial
+  } else if pairs.any(((a, b)) => @compare[a][b] == :tied and not @equal[a][b]) {
+    :weak
+  } else {
+    :total
+  }
+}
+
+fn expect_model(world: World) {
+  report = world.check(world.values())
+  var blame = world.values().map(_ => 0), broken = List<Law>()
+  for law in Law.all.filter(law => law != :no_cycles) {
+    violations = world.violations(law)
+    if violations.is_empty() { continue }
+    broken.push(law)
+    expect report.finding(law)?.violation_count == violations.size
+    for violation in violations {
+      for value in violation { blame[value] += 1 }
+    }
+  }
+
+  cycle_size = world.shortest_cycle_size()
+  if cycle_size is not none { broken.push(:no_cycles) }
+  expect report.finding(:no_cycles)?.positions.size == cycle_size
+  expect report.findings.map(finding => finding.law) == broken
+  for finding in report.findings {
+    expect world.replay(finding.law, report.values(finding))
+    expect Set.of(finding.positions).size == finding.positions.size
+  }
+
+  expect report.order == world.kind()
+  expect (report.limiting_pair is not none) == (report.order is :weak | :partial)
+  if report.limiting_pair is some((a, b)) {
+    expect world.compare[a][b] == if report.order == :weak { :tied } else { :unordered }
+    expect not world.equal[a][b]
+  }
+
+  ranked = world.values().filter(value => blame[value] > 0).sorted_by(value => -blame[value])
+  expect report.suspects.map(suspect => (Int(suspect.position), suspect.violations))
+    == ranked.map(value => (value, blame[value]))
+  expect report.suspects.is_empty() == report.findings.is_empty()
+}
+
+// Returns a lawful world with a few wrong answers, since a wholly random one breaks every law.
+fn nearly_lawful(seed: u64) -> World {
+  var rng = random.new(seed)
+  base = rng.below(4)
+  keys = List.filled_by(rng.below(8), _ => rng.below(8))
+  var world = World {
+    equal: keys.map(a => keys.map(b => a == b)),
+    compare: keys.map(a => keys.map(b => lawful_answer(base, a, b))),
+    hash: keys.map(key => u64(key % 3)),
+  }
+
+  if keys.is_empty() { return world }
+  for _ in 0..rng.below(4) {
+    a = rng.below(keys.size)
+    b = rng.below(keys.size)
+    answer = Ordering.all[rng.below(4)]
+    match rng.below(5) {
+      0 => world.equal[a][b] = not world.equal[a][b]
+      1 => world.hash[a] += 1
+      2 => world.compare[a][b] = answer
+      else => {
+        world.compare[a][b] = answer
+        world.compare[b][a] = answer.reversed()
+      }
+    }
+  }
+
+  world
+}
+
+// The bases are a total order, a weak one, sets of bits by inclusion, and no order at all.
+fn lawful_answer(base: Int, a: Int, b: Int) -> Ordering {
+  if base == 0 or a == b { return Ordering.of(a, b) }
+  if base == 1 { return Ordering.of(a / 2, b / 2) }
+  if base == 2 and (a & b) == min(a, b) { return Ordering.of(a, b) }
+  :unordered
+}
+
+test "every world of two values matches the model" {
+  for code in 0..1 << 13 {
+    expect_model(World {
+      equal: [0, 2].map(row => [0, 1].map(column => ((code >> (row + column)) & 1) == 1)),
+      compare: [4, 8].map(row => [0, 2].map(column => Ordering.all[(code >> (row + column)) & 3])),
+      hash: [0, u64(code >> 12)],
+    })
+  }
+}
+
+test "every comparison of three different values matches the model" {
+  for code in 0..1 << 12 {
+    answer = List.filled_by(6, i => Ordering.all[(code >> (2 * i)) & 3])
+    expect_model(World {
+      equal: [[true, false, false], [false, true, false], [false, false, true]],
+      compare: [
+        [:tied, answer[0], answer[1]],
+        [answer[2], :tied, answer[3]],
+        [answer[4], answer[5], :tied],
+      ],
+      hash: [0, 0, 1],
+    })
+  }
+}
+
+test "nearly lawful worlds match the model" {
+  for seed in 0..1500 { expect_model(nearly_lawful(u64(seed))) }
+}
+
+test "cycles in sparse comparisons match the model" (seed: u64) {
+  var rng = random.new(seed)
+  values = List.filled_by(14, i => i)
+  var world = World {
+    equal: values.map(a => values.map(b => a == b)),
+    compare: values.map(_ => values.map(_ => Ordering.unordered)),
+    hash: values.map(_ => 0),
+  }
+
+  // A ring through all the values, and a few shortcuts.
+  var ring = copy values
+  rng.shuffle(edit ring)
+  for i, value in ring { world.compare[value][ring[(i + 1) % ring.size]] = :less }
+  for _ in 0..rng.below(5) { world.compare[rng.below(14)][rng.below(14)] = :less }
+
+  report = world.check(values)
+  cycle = report.finding(:no_cycles) else panic("the ring wasn't found")
+  expect world.replay(:no_cycles, report.values(cycle))
+  expect cycle.positions.size == world.shortest_cycle_size()
+}
+
+fn blame_by_value(report: Report<Int>) -> Map<Int, Int> {
+  Map.of(report.suspects, suspect => (report.samples[suspect.position], suspect.violations))
+}
+
+test "the verdict doesn't depend on how the samples are listed" (seed: u64) {
+  world = nearly_lawful(seed)
+  var shuffled = world.values(), rng = random.new(seed)
+  rng.shuffle(edit shuffled)
+  plain = world.check(world.values())
+  mixed = world.check(shuffled)
+  expect mixed.order == plain.order and blame_by_value(mixed) == blame_by_value(plain)
+  expect mixed.findings.map(finding => (finding.law, finding.violation_count))
+    == plain.findings.map(finding => (finding.law, finding.violation_count))
+  expect mixed.findings.all(finding => world.replay(finding.law, mixed.values(finding)))
+}
+
+test "an order that's called total or weak never scrambles a sort" (seed: u64) {
+  world = nearly_lawful(seed)
+  if world.check(world.values()).order is :partial | :broken { return }
+  var sorted = world.values(), rng = random.new(seed)
+  rng.shuffle(edit sorted)
+  sorted.sort_with((a, b) => world.compare[a][b] == :less)
+  for i, later in sorted {
+    expect sorted[..i].all(earlier => world.is_at_most(earlier, later))
+  }
+}
