@@ -6,21 +6,26 @@ pub module
 import ./answers { Answers }
 import ./blame
 import ./definitions
+import ./evidence
 import ./kinds
 import ./ordering
 import ./violations
+import ./wording
 
 pub type Law = definitions.Law
 pub type Shape = definitions.Shape
 pub type Ordering = ordering.Ordering
 pub type OrderKind = kinds.OrderKind
 pub type Suspect = blame.Suspect
+pub type Call = evidence.Call
 
 // A broken law, and a counterexample to it.
 pub data Finding {
   law: Law,
   // Where the counterexample's values are among the samples. They're the law's a, b and c.
   positions: List<Size>,
+  // The calls on those values whose answers break the law.
+  calls: List<Call>,
   // How many sets of samples break the law. It's none for cycles, which aren't counted.
   violation_count: Int?,
 }
@@ -51,7 +56,8 @@ pub fn check<T>(
   for law in Law.all {
     if violations.counterexample(answers, law) is some(positions) {
       violation_count = blame.count_violations(answers, law, edit blame_by_sample)
-      findings.push(Finding { law, positions, violation_count })
+      calls = evidence.calls_for(answers, law, positions)
+      findings.push(Finding { law, positions, calls, violation_count })
     }
   }
 
@@ -72,4 +78,11 @@ pub fn Report.finding(self, law: Law) -> Finding? {
 // Returns the values of a counterexample in this report.
 pub fn Report.values<T: Copy>(self, finding: Finding) -> List<T> {
   finding.positions.map(position => @samples[position])
+}
+
+// Puts the report into words, and calls `show` for each value that it mentions.
+pub fn Report.describe(self, show: fn(T) -> Text) -> Text { wording.describe(self, show) }
+
+pub Report<T: Shown> is Shown {
+  fn text(self) -> Text { @describe(value => "{value}") }
 }

@@ -1,5 +1,5 @@
 // Compares reports with a slow model, on functions whose every answer is chosen by the test.
-import laws { Law, OrderKind, Ordering, Report }
+import laws { Call, Finding, Law, OrderKind, Ordering, Report }
 import random
 
 // The values are the numbers from 0, and the functions look their answers up.
@@ -64,6 +64,33 @@ fn World.kind(self) -> OrderKind {
   }
 }
 
+fn World.gives(self, call: Call) -> Bool {
+  match call {
+    :equal(a, b, answer) => @equal[a][b] == answer
+    :compare(a, b, answer) => @compare[a][b] == answer
+    :hash(a, answer) => @hash[a] == answer
+  }
+}
+
+// Replays a finding from the calls that it lists, and panics if the law needs any other.
+fn is_enough(finding: Finding) -> Bool {
+  var equal = Map<(Int, Int), Bool>(), compare = Map<(Int, Int), Ordering>(), hash = Map<Int, u64>()
+  for call in finding.calls {
+    match call {
+      :equal(a, b, answer) => equal[(a, b)] = answer
+      :compare(a, b, answer) => compare[(a, b)] = answer
+      :hash(a, answer) => hash[a] = answer
+    }
+  }
+
+  finding.law.is_broken_by(
+    finding.positions,
+    (a, b) => equal.get((a, b)) else panic("a call of equal is missing"),
+    (a, b) => compare.get((a, b)) else panic("a call of compare is missing"),
+    a => hash.get(a) else panic("a call of hash is missing"),
+  )
+}
+
 fn expect_model(world: World) {
   report = world.check(world.values())
   var blame = world.values().map(_ => 0), broken = List<Law>()
@@ -84,6 +111,7 @@ fn expect_model(world: World) {
   for finding in report.findings {
     expect world.replay(finding.law, report.values(finding))
     expect Set.of(finding.positions).size == finding.positions.size
+    expect finding.calls.all(call => world.gives(call)) and is_enough(finding)
   }
 
   expect report.order == world.kind()

@@ -1,0 +1,37 @@
+// The calls that show a counterexample to be one.
+import ./answers { Answers }
+import ./definitions { Law }
+import ./ordering { Ordering }
+
+// A call of one of the author's functions: the positions of its arguments, and then its answer.
+pub type Call = equal(Size, Size, Bool) | compare(Size, Size, Ordering) | hash(Size, u64)
+
+// Returns the calls whose answers can't all stand, given a counterexample to the law.
+pub fn calls_for(answers: Answers, law: Law, positions: [Size]) -> List<Call> {
+  match (law, positions) {
+    (:equal_reflexive, [a]) => [equal(answers, a, a)]
+    (:equal_symmetric, [a, b]) => [equal(answers, a, b), equal(answers, b, a)]
+    (:equal_transitive, [a, b, c]) => [
+      equal(answers, a, b),
+      equal(answers, b, c),
+      equal(answers, a, c),
+    ]
+    (:equal_hashes, [a, b]) => [equal(answers, a, b), hash(answers, a), hash(answers, b)]
+    (:equal_ties, [a, b]) => [equal(answers, a, b), compare(answers, a, b)]
+    (:compare_reflexive, [a]) => [compare(answers, a, a)]
+    (:compare_symmetric, [a, b]) => [compare(answers, a, b), compare(answers, b, a)]
+    (:less_transitive | :ties_alike, [a, b, c]) => [
+      compare(answers, a, b),
+      compare(answers, b, c),
+      compare(answers, a, c),
+    ]
+    (:no_cycles, _) => List.filled_by(positions.size, i => {
+      compare(answers, positions[i], positions[(i + 1) % positions.size])
+    })
+    else => panic("the counterexample has the wrong number of samples")
+  }
+}
+
+fn equal(answers: Answers, a: Size, b: Size) -> Call { :equal(a, b, answers.equal(a, b)) }
+fn compare(answers: Answers, a: Size, b: Size) -> Call { :compare(a, b, answers.compare(a, b)) }
+fn hash(answers: Answers, a: Size) -> Call { :hash(a, answers.hash(a)) }
