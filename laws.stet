@@ -87,22 +87,14 @@ pub Report<T: Shown> is Shown {
   fn text(self) -> Text { @describe(value => "{value}") }
 }
 
-// The failure of `ensure`. It holds the whole report, in words.
-pub data Rejected { message: Text }
-
-Rejected is Shown {
-  fn text(self) -> Text { @message }
-}
-
 // Whether every law is kept, and the order is of this kind or a stronger one. A sort or a sorted
 // map needs `:weak` at least, and `:total` if it has to keep unequal values apart.
 pub fn Report.meets(self, weakest: OrderKind) -> Bool {
   @findings.is_empty() and Int(@order) <= Int(weakest)
 }
 
-// Fails unless the report `meets` this kind of order, so that a test prints what was found.
-pub fn Report.ensure<T: Shown>(self, weakest: OrderKind) fails Rejected {
-  if not @meets(weakest) {
-    fail Rejected { message: "Expected a {weakest.name} order and no broken laws.\n{self}" }
-  }
+// Returns the report's text, or an empty one if it `meets` this kind of order. A test that expects
+// an empty text then prints what was found, line by line.
+pub fn Report.objections<T: Shown>(self, weakest: OrderKind) -> Text {
+  if @meets(weakest) { "" } else { "{self}" }
 }

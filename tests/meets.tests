@@ -1,4 +1,4 @@
-import laws { OrderKind, Ordering, Rejected }
+import laws { OrderKind, Ordering }
 
 fn kinds_met(compare: pure fn(Int, Int) -> Ordering, hash: pure fn(Int) -> u64) -> List<OrderKind> {
   report = laws.check([1, 2, -2], (a, b) => a.abs() == b.abs(), compare, hash)
@@ -19,13 +19,9 @@ test "a broken law meets nothing, even if the order is total" {
   expect kinds_met(Ordering.of, _ => 0) == []
 }
 
-test "ensure fails with the report" {
+test "the objection to an order that's too weak is the report" {
   report = laws.check([2, -2], (a, b) => a == b, by_size, u64.wrap)
-  report.ensure(:weak)
-  expect report.ensure(:total) fails Rejected {
-    message: """
-      Expected a total order and no broken laws.
-      Checked 2 samples and found 0 broken laws. The order is weak, since 2 and -2 tie without being equal.
-      """,
-  }
+  expect report.objections(:weak) == ""
+  expect report.objections(:total)
+    == "Checked 2 samples and found 0 broken laws. The order is weak, since 2 and -2 tie without being equal."
 }
