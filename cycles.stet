@@ -1,12 +1,34 @@
 // Finds a shortest ordering cycle, by a breadth-first search from each sample.
-//
-// A chain is a list of samples in which each is less than the next. It's a cycle if its last is
-// also less than its first.
+part proofs/cycles
+
 import ./answers { Answers }
 
+// A chain is a list of samples in which each is less than the next.
+pub spec fn is_chain(answers: Answers, chain: [Size]) -> Bool {
+  chain.size > 0
+    and (every position in chain { position < answers.size })
+    and every i in 1..chain.size { answers.is_less(chain[i - 1], chain[i]) }
+}
+
+pub spec fn is_cycle(answers: Answers, cycle: [Size]) -> Bool {
+  is_chain(answers, cycle) and answers.is_less(cycle[cycle.size - 1], cycle[0])
+}
+
 pub fn shortest_cycle(answers: Answers) -> List<Size>? {
+  claim if result is some(cycle) { is_cycle(answers, cycle) }
+  claim every other: List<Size> {
+    if is_cycle(answers, other) { result is some(cycle) and cycle.size <= other.size }
+  }
+
   var shortest: List<Size>? = none
   for start in 0..answers.size {
+    invariant if shortest is some(cycle) { is_cycle(answers, cycle) }
+    invariant every other: List<Size> {
+      if is_cycle(answers, other) and other[0] < start {
+        shortest is some(cycle) and cycle.size <= other.size
+      }
+    }
+
     size_to_beat = shortest?.size else Int.max_value()
     if shortest_from(answers, start, size_to_beat) is some(cycle) { shortest = cycle }
   }
@@ -17,14 +39,34 @@ pub fn shortest_cycle(answers: Answers) -> List<Size>? {
 // Returns a shortest cycle that begins at `start`, unless it would be no shorter than the one to
 // beat.
 fn shortest_from(answers: Answers, start: Size, size_to_beat: Int) -> List<Size>? {
+  require start < answers.size
+  claim if result is some(cycle) { is_cycle(answers, cycle) and cycle.size < size_to_beat }
+  claim no_cycle_below(answers, start, result?.size else size_to_beat)
+
   // For each sample, a shortest chain to it from the start. It's empty until one is found.
   var chains = List.filled(answers.size, List<Size>())
   chains[start] = [start]
   for size in 1..size_to_beat {
-    if size > 1 and not extend_chains(answers, edit chains, size - 1) { return none }
+    invariant chains.size == answers.size and chains[start].size == 1
+    invariant are_chains_from(answers, start, chains, max(size - 1, 1))
+    invariant is_extended_below(answers, chains, size - 1)
+    invariant never_returns_below(answers, start, chains, size)
+    invariant no_cycle_below(answers, start, size)
+
+    if size > 1 and not extend_chains(answers, start, edit chains, size - 1) {
+      proof search_misses_nothing(answers, start, chains, size_to_beat)
+      return none
+    }
+
     for last, chain in chains {
+      invariant every done in 0..last {
+        if chains[done].size == size { not answers.is_less(done, start) }
+      }
+
       if chain.size == size and answers.is_less(last, start) { return chain }
     }
+
+    proof search_misses_nothing(answers, start, chains, size + 1)
   }
 
   none
@@ -32,11 +74,32 @@ fn shortest_from(answers: Answers, start: Size, size_to_beat: Int) -> List<Size>
 
 // Continues each chain of this size to the samples that have no chain yet. Returns whether it
 // reached any.
-fn extend_chains(answers: Answers, edit chains: [List<Size>], size: Size) -> Bool {
+fn extend_chains(answers: Answers, start: Size, edit chains: [List<Size>], size: Int) -> Bool {
+  proved require size >= 1 and are_chains_from(answers, start, chains, size)
+  claim are_chains_from(answers, start, chains, if result { size + 1 } else { size })
+  claim only_added(old chains, chains, size + 1)
+  claim every last in 0..answers.size {
+    if chains[last].size == size { is_extended(answers, chains, last, answers.size) }
+  }
+
   var has_grown = false
   for last in 0..answers.size {
+    invariant are_chains_from(answers, start, chains, if has_grown { size + 1 } else { size })
+    invariant only_added(old chains, chains, size + 1)
+    invariant every done in 0..last {
+      if chains[done].size == size { is_extended(answers, chains, done, answers.size) }
+    }
+
     if chains[last].size != size { continue }
     for next in 0..answers.size {
+      invariant are_chains_from(answers, start, chains, if has_grown { size + 1 } else { size })
+      invariant only_added(old chains, chains, size + 1)
+      invariant every done in 0..last {
+        if chains[done].size == size { is_extended(answers, chains, done, answers.size) }
+      }
+
+      invariant chains[last].size == size and is_extended(answers, chains, last, next)
+
       if chains[next].is_empty() and answers.is_less(last, next) {
         chains[next] = chains[last] + [next]
         has_grown = true
