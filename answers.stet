@@ -19,6 +19,14 @@ pub fn Answers.tabulate<T>(
   compare: pure fn(T, T) -> Ordering,
   hash: pure fn(T) -> u64,
 ) -> Answers {
+  claim result.size == samples.size
+  claim every a in 0..samples.size {
+    result.hash(a) == hash(samples[a]) and every b in 0..samples.size {
+      result.equal(a, b) == equal(samples[a], samples[b])
+        and result.compare(a, b) == compare(samples[a], samples[b])
+    }
+  }
+
   Answers {
     size: samples.size,
     equalities: samples.map(a => samples.map(b => equal(a, b))),

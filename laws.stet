@@ -9,7 +9,7 @@ import ./definitions
 import ./evidence
 import ./kinds
 import ./ordering
-import ./violations
+import ./search
 import ./wording
 
 pub type Law = definitions.Law
@@ -17,18 +17,8 @@ pub type Shape = definitions.Shape
 pub type Ordering = ordering.Ordering
 pub type OrderKind = kinds.OrderKind
 pub type Suspect = blame.Suspect
+pub type Finding = search.Finding
 pub type Call = evidence.Call
-
-// A broken law, and a counterexample to it.
-pub data Finding {
-  law: Law,
-  // Where the counterexample's values are among the samples. They're the law's a, b and c.
-  positions: List<Size>,
-  // The calls on those values whose answers break the law.
-  calls: List<Call>,
-  // How many sets of samples break the law. It's none for cycles, which aren't counted.
-  violation_count: Int?,
-}
 
 pub type Report<T> {
   pub readonly samples: List<T>,
@@ -51,16 +41,12 @@ pub fn check<T>(
   compare: pure fn(T, T) -> Ordering,
   hash: pure fn(T) -> u64,
 ) -> Report<T> {
-  answers = Answers.tabulate(samples, equal, compare, hash)
-  var findings = List<Finding>(), blame_by_sample = List.filled(samples.size, 0)
-  for law in Law.all {
-    if violations.counterexample(answers, law) is some(positions) {
-      violation_count = blame.count_violations(answers, law, edit blame_by_sample)
-      calls = evidence.calls_for(answers, law, positions)
-      findings.push(Finding { law, positions, calls, violation_count })
-    }
-  }
+  claim identical(result.samples, old samples)
+  claim search.are_findings_of(Answers.tabulate(old samples, equal, compare, hash), result.findings)
 
+  answers = Answers.tabulate(samples, equal, compare, hash)
+  var blame_by_sample = List.filled(samples.size, 0)
+  findings = search.find_all(answers, edit blame_by_sample)
   (order, limiting_pair) = if findings.any(finding => finding.law.of_order) {
     (OrderKind.broken, none)
   } else {
@@ -77,6 +63,9 @@ pub fn Report.finding(self, law: Law) -> Finding? {
 
 // Returns the values of a counterexample in this report.
 pub fn Report.values<T: Copy>(self, finding: Finding) -> List<T> {
+  claim result.size == finding.positions.size
+  claim every i, position in finding.positions { identical(result[i], @samples[position]) }
+
   finding.positions.map(position => @samples[position])
 }
 

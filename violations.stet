@@ -2,12 +2,20 @@
 //
 // A counterexample never names a sample twice. Whenever one could, a law about fewer values is
 // broken too, and that says the same thing more simply.
+part proofs/violations
+
 import ./answers { Answers }
 import ./cycles
 import ./definitions { Law }
 
 // Returns the positions of the earliest samples that break the law, or of a shortest cycle.
 pub fn counterexample(answers: Answers, law: Law) -> List<Size>? {
+  claim if result is some(found) {
+    is_shortest_break(answers, law, found)
+  } else {
+    is_kept(answers, law)
+  }
+
   match law.shape {
     :single => first_single(answers, law)
     :pair => first_pair(answers, law)
@@ -17,6 +25,9 @@ pub fn counterexample(answers: Answers, law: Law) -> List<Size>? {
 }
 
 fn first_single(answers: Answers, law: Law) -> List<Size>? {
+  require law.shape == :single
+  claim if result is some(found) { breaks(answers, law, found) } else { is_kept(answers, law) }
+
   for a in 0..answers.size {
     if single_breaks(answers, law, a) { return [a] }
   }
@@ -25,7 +36,14 @@ fn first_single(answers: Answers, law: Law) -> List<Size>? {
 }
 
 fn first_pair(answers: Answers, law: Law) -> List<Size>? {
+  require law.shape == :pair
+  claim if result is some(found) { breaks(answers, law, found) } else { is_kept(answers, law) }
+
   for a in 0..answers.size {
+    invariant every x in 0..a {
+      every y in 0..answers.size { not pair_breaks(answers, law, x, y) }
+    }
+
     for b in 0..answers.size {
       if pair_breaks(answers, law, a, b) { return [a, b] }
     }
@@ -35,8 +53,21 @@ fn first_pair(answers: Answers, law: Law) -> List<Size>? {
 }
 
 fn first_triple(answers: Answers, law: Law) -> List<Size>? {
+  require law.shape == :triple
+  claim if result is some(found) { breaks(answers, law, found) } else { is_kept(answers, law) }
+
   for a in 0..answers.size {
+    invariant every x in 0..a {
+      every y in 0..answers.size {
+        every z in 0..answers.size { not triple_breaks(answers, law, x, y, z) }
+      }
+    }
+
     for b in 0..answers.size {
+      invariant every y in 0..b {
+        every z in 0..answers.size { not triple_breaks(answers, law, a, y, z) }
+      }
+
       if not can_start_triple(answers, law, a, b) { continue }
       for c in 0..answers.size {
         if completes_triple(answers, law, a, b, c) { return [a, b, c] }

@@ -1,0 +1,94 @@
+// A claim about a function that takes closures is proved only for the closures that the package
+// passes it. These look their answers up in arbitrary tables, so they stand for any functions.
+import ./answers { Answers }
+import ./laws { Law, Ordering, Report }
+import ./search
+import ./violations
+
+pub data Functions {
+  equalities: Set<(Int, Int)>,
+  comparisons: Map<(Int, Int), Ordering>,
+  hashes: Map<Int, u64>,
+}
+
+fn Functions.equal(self, a: Int, b: Int) -> Bool { @equalities.has((a, b)) }
+fn Functions.compare(self, a: Int, b: Int) -> Ordering { @comparisons.get((a, b)) else :unordered }
+fn Functions.hash(self, a: Int) -> u64 { @hashes.get(a) else 0 }
+
+fn Functions.break_law(self, law: Law, values: [Int]) -> Bool {
+  law.is_broken_by(values, (a, b) => @equal(a, b), (a, b) => @compare(a, b), a => @hash(a))
+}
+
+fn Functions.tabulate(self, samples: [Int]) -> Answers {
+  Answers.tabulate(samples, (a, b) => @equal(a, b), (a, b) => @compare(a, b), a => @hash(a))
+}
+
+fn Functions.check(self, samples: [Int]) -> Report<Int> {
+  laws.check(samples, (a, b) => @equal(a, b), (a, b) => @compare(a, b), a => @hash(a))
+}
+
+spec fn are_among(samples: [Int], positions: [Size]) -> Bool {
+  every position in positions { position < samples.size }
+}
+
+pub fn counterexamples(functions: Functions, samples: [Int]) -> Report<Int> {
+  claim result.samples == samples
+
+  // Every counterexample breaks its law when the functions are called on it again.
+  claim every finding in result.findings {
+    are_among(samples, finding.positions)
+      and functions.break_law(finding.law, finding.positions.map(i => samples[i]))
+  }
+
+  // If any samples break a law then it's reported, with a counterexample that's no longer.
+  claim every law: Law, positions: List<Size> {
+    if are_among(samples, positions)
+        and (law == :no_cycles or violations.are_different(positions))
+        and functions.break_law(law, positions.map(i => samples[i])) {
+      result.finding(law) is some(finding) and finding.positions.size <= positions.size
+    }
+  }
+
+  report = functions.check(samples)
+  spec answers = functions.tabulate(samples)
+  prove search.are_findings_of(answers, report.findings)
+  prove is_table_of(answers, functions, samples)
+  prove every finding in report.findings {
+    functions.break_law(finding.law, finding.positions.map(i => samples[i]))
+  } by {
+    replay_agrees(answers, functions, samples, finding.law, finding.positions)
+  }
+
+  prove every law: Law, positions: List<Size> {
+    if are_among(samples, positions) and functions.break_law(law, positions.map(i => samples[i])) {
+      violations.breaks(answers, law, positions)
+    }
+  } by {
+    replay_agrees(answers, functions, samples, law, positions)
+  }
+
+  report
+}
+
+spec fn is_table_of(answers: Answers, functions: Functions, samples: [Int]) -> Bool {
+  answers.size == samples.size and every a in 0..samples.size {
+    answers.hash(a) == functions.hash(samples[a]) and every b in 0..samples.size {
+      answers.equal(a, b) == functions.equal(samples[a], samples[b])
+        and answers.compare(a, b) == functions.compare(samples[a], samples[b])
+    }
+  }
+}
+
+proof fn replay_agrees(
+  answers: Answers,
+  functions: Functions,
+  samples: [Int],
+  law: Law,
+  positions: List<Size>,
+) {
+  require is_table_of(answers, functions, samples), are_among(samples, positions)
+  claim violations.breaks(answers, law, positions)
+      == functions.break_law(law, positions.map(i => samples[i])) by {
+    cases law
+  }
+}

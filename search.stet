@@ -1,0 +1,49 @@
+// Tries each law in turn, and gathers what's known about those that are broken.
+import ./answers { Answers }
+import ./blame
+import ./definitions { Law }
+import ./evidence { Call }
+import ./violations
+
+// A broken law, and a counterexample to it.
+pub data Finding {
+  law: Law,
+  // Where the counterexample's values are among the samples. They're the law's a, b and c.
+  positions: List<Size>,
+  // The calls on those values whose answers break the law.
+  calls: List<Call>,
+  // How many sets of samples break the law. It's none for cycles, which aren't counted.
+  violation_count: Int?,
+}
+
+// Returns a finding for each broken law, and adds its violations to the samples' blame.
+pub fn find_all(answers: Answers, edit blame_by_sample: [Int]) -> List<Finding> {
+  claim are_findings_of(answers, result)
+
+  var findings = List<Finding>()
+  for done, law in Law.all {
+    invariant every finding in findings {
+      violations.is_shortest_break(answers, finding.law, finding.positions)
+    }
+
+    invariant every i in 0..done { is_covered(answers, findings, Law.all[i]) }
+
+    positions = violations.counterexample(answers, law) else continue
+    calls = evidence.calls_for(answers, law, positions)
+    violation_count = blame.count_violations(answers, law, edit blame_by_sample)
+    findings.push(Finding { law, positions, calls, violation_count })
+  }
+
+  findings
+}
+
+// Each finding has a shortest counterexample, and each law without a finding is kept.
+pub spec fn are_findings_of(answers: Answers, findings: [Finding]) -> Bool {
+  (every finding in findings {
+    violations.is_shortest_break(answers, finding.law, finding.positions)
+  }) and every law: Law { is_covered(answers, findings, law) }
+}
+
+spec fn is_covered(answers: Answers, findings: [Finding], law: Law) -> Bool {
+  violations.is_kept(answers, law) or findings.any(finding => finding.law == law)
+}
