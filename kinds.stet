@@ -1,5 +1,6 @@
 // Says what kind of order a comparison is.
 import ./answers { Answers }
+import ./textbook
 
 // From the strongest to the weakest.
 pub type OrderKind =
@@ -15,6 +16,17 @@ pub type OrderKind =
 // Classifies a comparison that keeps the laws of order. If it isn't total, this also returns the
 // positions of two samples that show why.
 pub fn classify_lawful(answers: Answers) -> (OrderKind, (Size, Size)?) {
+  proved require textbook.is_order(answers)
+  claim result.0 == textbook.kind_of(answers)
+  claim match result {
+    (:partial, some((a, b))) =>
+      a < answers.size and b < answers.size and answers.compare(a, b) == :unordered
+    (:weak, some((a, b))) =>
+      a < answers.size and b < answers.size and answers.is_tied(a, b) and not answers.equal(a, b)
+    (:total, none) => true
+    else => false
+  }
+
   var unequal_tie: (Size, Size)? = none
   for a in 0..answers.size {
     for b in 0..answers.size {

@@ -10,6 +10,7 @@ import ./evidence
 import ./kinds
 import ./ordering
 import ./search
+import ./textbook
 import ./wording
 
 pub type Law = definitions.Law
@@ -41,12 +42,19 @@ pub fn check<T>(
   compare: pure fn(T, T) -> Ordering,
   hash: pure fn(T) -> u64,
 ) -> Report<T> {
+  spec given = Answers.tabulate(old samples, equal, compare, hash)
+
   claim identical(result.samples, old samples)
-  claim search.are_findings_of(Answers.tabulate(old samples, equal, compare, hash), result.findings)
+  claim search.are_findings_of(given, result.findings)
+  claim result.order == textbook.kind_of(given)
+
+  // Lawful functions are never accused, whatever hashes they share, and others never pass.
+  claim result.findings.is_empty() == (textbook.is_order(given) and textbook.is_hashable(given))
 
   answers = Answers.tabulate(samples, equal, compare, hash)
   var blame_by_sample = List.filled(samples.size, 0)
   findings = search.find_all(answers, edit blame_by_sample)
+  proof search.findings_match_the_textbook(answers, findings)
   (order, limiting_pair) = if findings.any(finding => finding.law.of_order) {
     (OrderKind.broken, none)
   } else {

@@ -3,6 +3,7 @@ import ./answers { Answers }
 import ./blame
 import ./definitions { Law }
 import ./evidence { Call }
+import ./textbook
 import ./violations
 
 // A broken law, and a counterexample to it.
@@ -46,4 +47,23 @@ pub spec fn are_findings_of(answers: Answers, findings: [Finding]) -> Bool {
 
 spec fn is_covered(answers: Answers, findings: [Finding], law: Law) -> Bool {
   violations.is_kept(answers, law) or findings.any(finding => finding.law == law)
+}
+
+pub proof fn findings_match_the_textbook(answers: Answers, findings: [Finding]) {
+  require are_findings_of(answers, findings)
+  claim findings.any(finding => finding.law.of_order) == not textbook.is_order(answers)
+  claim findings.any(finding => not finding.law.of_order) == not textbook.is_hashable(answers)
+
+  prove every finding in findings {
+    if finding.law.of_order {
+      not textbook.is_order(answers)
+    } else {
+      not textbook.is_hashable(answers)
+    }
+  } by {
+    textbook.every_break_is_a_fault(answers, finding.law, finding.positions)
+  }
+
+  if not findings.any(finding => finding.law.of_order) { textbook.laws_make_an_order(answers) }
+  if findings.all(finding => finding.law.of_order) { textbook.laws_make_it_hashable(answers) }
 }
