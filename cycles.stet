@@ -22,7 +22,6 @@ pub fn shortest_cycle(answers: Answers) -> List<Size>? {
 
   var shortest: List<Size>? = none
   for start in 0..answers.size {
-    invariant if shortest is some(cycle) { is_cycle(answers, cycle) }
     invariant every other: List<Size> {
       if is_cycle(answers, other) and other[0] < start {
         shortest is some(cycle) and cycle.size <= other.size
@@ -51,7 +50,6 @@ fn shortest_from(answers: Answers, start: Size, size_to_beat: Int) -> List<Size>
     invariant are_chains_from(answers, start, chains, max(size - 1, 1))
     invariant is_extended_below(answers, chains, size - 1)
     invariant never_returns_below(answers, start, chains, size)
-    invariant no_cycle_below(answers, start, size)
 
     if size > 1 and not extend_chains(answers, start, edit chains, size - 1) {
       proof search_misses_nothing(answers, start, chains, size_to_beat)
@@ -59,10 +57,6 @@ fn shortest_from(answers: Answers, start: Size, size_to_beat: Int) -> List<Size>
     }
 
     for last, chain in chains {
-      invariant every done in 0..last {
-        if chains[done].size == size { not answers.is_less(done, start) }
-      }
-
       if chain.size == size and answers.is_less(last, start) { return chain }
     }
 
@@ -84,22 +78,8 @@ fn extend_chains(answers: Answers, start: Size, edit chains: [List<Size>], size:
 
   var has_grown = false
   for last in 0..answers.size {
-    invariant are_chains_from(answers, start, chains, if has_grown { size + 1 } else { size })
-    invariant only_added(old chains, chains, size + 1)
-    invariant every done in 0..last {
-      if chains[done].size == size { is_extended(answers, chains, done, answers.size) }
-    }
-
     if chains[last].size != size { continue }
     for next in 0..answers.size {
-      invariant are_chains_from(answers, start, chains, if has_grown { size + 1 } else { size })
-      invariant only_added(old chains, chains, size + 1)
-      invariant every done in 0..last {
-        if chains[done].size == size { is_extended(answers, chains, done, answers.size) }
-      }
-
-      invariant chains[last].size == size and is_extended(answers, chains, last, next)
-
       if chains[next].is_empty() and answers.is_less(last, next) {
         chains[next] = chains[last] + [next]
         has_grown = true

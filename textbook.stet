@@ -1,7 +1,6 @@
 // What a textbook means by an equivalence and an order, and proofs that the package's laws add up
 // to just that. A law that was missing, or too strict, would fail here.
 import ./answers { Answers }
-import ./cycles
 import ./definitions { Law }
 import ./kinds { OrderKind }
 import ./ordering { Ordering }
@@ -75,7 +74,7 @@ pub proof fn laws_make_an_order(answers: Answers) {
     }
   } by {
     prove not breaks(answers, :compare_symmetric, [a, b])
-    prove not breaks(answers, :equal_ties, [a, b])
+    prove not breaks(answers, :equal_ties, [a, b])  // This gives the second half.
   }
 
   prove every a in 0..answers.size {
@@ -87,6 +86,8 @@ pub proof fn laws_make_an_order(answers: Answers) {
   } by {
     prove not breaks(answers, :ties_alike, [a, b, c])
     prove not breaks(answers, :ties_alike, [b, c, a])
+
+    // That leaves two steps that both rise, and by symmetry they can't end where they began.
     prove if a != c { not breaks(answers, :less_transitive, [a, b, c]) }
   }
 }
@@ -108,7 +109,7 @@ pub proof fn laws_make_it_hashable(answers: Answers) {
     }
   } by {
     prove not breaks(answers, :equal_symmetric, [a, b])
-    prove not breaks(answers, :equal_hashes, [a, b])
+    prove not breaks(answers, :equal_hashes, [a, b])  // This gives the second half.
   }
 
   prove every a in 0..answers.size {
@@ -124,14 +125,5 @@ pub proof fn laws_make_it_hashable(answers: Answers) {
 
 pub proof fn every_break_is_a_fault(answers: Answers, law: Law, positions: [Size]) {
   require breaks(answers, law, positions)
-  claim if law.of_order { not is_order(answers) } else { not is_hashable(answers) } by { cases law }
-
-  if law == :no_cycles and is_order(answers) { chains_rise(answers, positions, positions.size - 1) }
-}
-
-proof fn chains_rise(answers: Answers, chain: [Size], i: Int) {
-  require is_order(answers), cycles.is_chain(answers, chain), 0 <= i < chain.size
-  claim is_at_most(answers, chain[0], chain[i])
-
-  if i > 0 { chains_rise(answers, chain, i - 1) }
+  claim if law.of_order { not is_order(answers) } else { not is_hashable(answers) }
 }

@@ -64,10 +64,6 @@ fn first_triple(answers: Answers, law: Law) -> List<Size>? {
     }
 
     for b in 0..answers.size {
-      invariant every y in 0..b {
-        every z in 0..answers.size { not triple_breaks(answers, law, a, y, z) }
-      }
-
       if not can_start_triple(answers, law, a, b) { continue }
       for c in 0..answers.size {
         if completes_triple(answers, law, a, b, c) { return [a, b, c] }
