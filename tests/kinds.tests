@@ -51,3 +51,10 @@ test "a bad hash is reported, and doesn't spoil the order" {
 test "a NaN breaks the order" {
   expect laws.check([1.0, 0.0 / 0.0], (a, b) => a == b, Ordering.of, _ => 0).order == :broken
 }
+
+test "samples may be borrowed" {
+  line: Text = "pear fig Fig"
+  report =
+    laws.check(line.words().list(), (a, b) => a == b, (a, b) => Ordering.of(a.size, b.size), _ => 0)
+  expect report.order == :weak and report.limiting_pair == (1, 2)
+}

@@ -23,9 +23,10 @@ fn World.arrangements(self, size: Int) -> List<List<Int>> {
   })
 }
 
-fn World.violations(self, law: Law) -> Set<List<Int>> {
+// Returns them in order of their values.
+fn World.counterexamples(self, law: Law) -> List<List<Int>> {
   candidates = @arrangements(1) + @arrangements(2) + @arrangements(3)
-  Set.of(candidates.filter(values => @replay(law, values)).map(values => values.sorted()))
+  candidates.filter(values => @replay(law, values))
 }
 
 // Follows walks of one step, then of two and so on, until one ends where it began.
@@ -95,10 +96,13 @@ fn expect_model(world: World) {
   report = world.check(world.values())
   var blame = world.values().map(_ => 0), broken = List<Law>()
   for law in Law.all.filter(law => law != :no_cycles) {
-    violations = world.violations(law)
+    counterexamples = world.counterexamples(law)
+    violations = Set.of(counterexamples.map(values => values.sorted()))
     if violations.is_empty() { continue }
     broken.push(law)
-    expect report.finding(law)?.violation_count == violations.size
+    finding = report.finding(law) else panic("a broken law was missed")
+    expect finding.violation_count == violations.size
+    expect report.values(finding) == counterexamples[0]
     for violation in violations {
       for value in violation { blame[value] += 1 }
     }

@@ -1,0 +1,28 @@
+// Checks a thousand samples, in the cases that make each search work hardest.
+import laws { Ordering, Report }
+
+const size = 1000
+
+fn check(compare: pure fn(Int, Int) -> Ordering) -> Report<Int> {
+  laws.check(List.filled_by(size, i => i * 7919 % size), (a, b) => a == b, compare, u64.wrap)
+}
+
+fn in_one_ring(a: Int, b: Int) -> Ordering {
+  if a == b { return :tied }
+  if (a + 1) % size == b { :less } else if (b + 1) % size == a { :greater } else { :unordered }
+}
+
+fn main() {
+  // No search can stop early.
+  if not check(Ordering.of).meets(:total) { panic("the integers weren't in a total order") }
+
+  // The only cycle has every sample in it.
+  if check(in_one_ring).finding(:no_cycles)?.positions.size != size { panic("the ring was missed") }
+
+  // One sample ties with all the rest, and so is in a violation with any two of them.
+  report = check((a, b) => if a == 500 or b == 500 { :tied } else { Ordering.of(a, b) })
+  worst = report.suspects[0]
+  if report.samples[worst.position] != 500 or worst.violations != 999 * 998 / 2 {
+    panic("the wrong sample was blamed")
+  }
+}
