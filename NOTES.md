@@ -12,3 +12,12 @@
 4. Unequal values that share a hash are never treated as a fault.
 5. My order is called total, weak or partial only if it is so on all my samples, and broken only if it's none of those.
 6. The samples that are blamed most are those in the most violations, whatever order I list them in.
+
+## Other rules
+- With no samples, nothing is broken and the order is total.
+- An order that has both unordered values and unequal ones that tie is partial.
+- A counterexample never uses one sample twice. If a law could only be broken that way, the simpler law that's also broken is reported in its place.
+- A value that's listed twice is two samples.
+- Of several counterexamples, the one with the earliest positions is shown. A cycle starts at its earliest sample.
+- Only `less` answers make a cycle. A `greater` that isn't matched by a `less` breaks `compare_symmetric`.
+- Suspects with the same count are in the samples' order. The text lists the first five.
