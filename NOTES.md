@@ -1,10 +1,5 @@
 # Notes
 
-## Open questions about the spec
-- **Is an order with a NaN in it partial or broken?** Here it's broken, because a value has to tie with itself. Rust would call it partial, but such a value can't be found again in a sorted map.
-- **May an ordering cycle pass through ties?** Here it may not: each sample is less than the next, and the last is less than the first. A loop that needs a tie is reported under the law that it breaks. `a < a` and `a < b < a` count as cycles, so that none is shorter than the one reported.
-- **Does a bad hash or a bad equality make the order broken?** Here it doesn't, unless equal values fail to tie. The fault is reported, and the order is classified on its own merits.
-
 ## Rules that must always hold
 1. Every counterexample breaks the law that it names when I call my functions on it again.
 2. If my samples break a law, I'm told so.
@@ -15,9 +10,11 @@
 
 ## Other rules
 - With no samples, nothing is broken and the order is total.
+- A value that doesn't tie with itself, such as a NaN, makes the order broken, and not partial.
+- A bad hash or a bad equality is reported, but doesn't by itself make the order broken. Equal values that fail to tie do.
 - An order that has both unordered values and unequal ones that tie is partial.
 - A counterexample never uses one sample twice. If a law could only be broken that way, the simpler law that's also broken is reported in its place.
 - A value that's listed twice is two samples.
 - Of several counterexamples, the one with the earliest positions is shown. A cycle starts at its earliest sample.
-- Only `less` answers make a cycle. A `greater` that isn't matched by a `less` breaks `compare_symmetric`.
+- A cycle has only `less` steps, and `a < a` and `a < b < a` count as cycles. A loop that needs a tie is reported under the law that it breaks, and a `greater` that isn't matched by a `less` breaks `compare_symmetric`.
 - Suspects with the same count are in the samples' order. The text lists the first five.
