@@ -1,0 +1,69 @@
+// How the report writes a value, so that its reader can tell which sample is meant.
+import laws { Ordering }
+
+fn text_when_trimmed(take samples: List<Text>) -> Text {
+  report = laws.check(
+    samples,
+    (a, b) => a.trim() == b.trim(),
+    (a, b) => Ordering.of(a.trim(), b.trim()),
+    a => u64(a.size),
+  )
+
+  "{report}"
+}
+
+test "the two zeros are told apart in a counterexample" {
+  report = laws.check([0.0, -0.0], (a, b) => a == b, Ordering.of, x => x.bits())
+  expect "{report}" == """
+    Checked 2 samples and found 1 broken law. The order is total.
+
+    Equal values must have the same hash (equal_hashes, 1 violation).
+      At #0, #1:
+        equal(#0 0, #1 0) is true
+        hash(#0 0) is 0
+        hash(#1 0) is 9223372036854775808
+
+    In the most violations:
+      #0 0 is in 1
+      #1 0 is in 1
+    """
+}
+
+test "the two zeros are told apart in the first line" {
+  report = laws.check([0.0, -0.0], (a, b) => a.bits() == b.bits(), Ordering.of, _ => 0)
+  expect "{report}"
+    == "Checked 2 samples and found 0 broken laws. The order is weak, since #0 0 and #1 0 tie without being equal."
+}
+
+test "an empty text and a space are quoted" {
+  expect text_when_trimmed(["", " "]).ends_with("""
+      At #0, #1:
+        equal("", " ") is true
+        hash("") is 0
+        hash(" ") is 1
+
+    In the most violations:
+      #0 "" is in 1
+      #1 " " is in 1
+    """)
+}
+
+test "a line feed is escaped" {
+  expect text_when_trimmed(["a", "a\n"]).lines()[4..7]
+    == [`    equal(a, "a\n") is true`, `    hash(a) is 1`, `    hash("a\n") is 2`]
+}
+
+test "only the samples that the caller shows alike get their positions" {
+  report = laws.check(
+    [100, 104, 108],
+    (a, b) => a == b,
+    (a, b) => if (a - b).abs() < 5 { :tied } else { Ordering.of(a, b) },
+    u64.wrap,
+  )
+
+  expect report.describe(n => "{n / 5}").lines()[4..7] == [
+    "    compare(#0 20, #1 20) is tied",
+    "    compare(#1 20, 21) is tied",
+    "    compare(#0 20, 21) is less",
+  ]
+}
