@@ -1,0 +1,182 @@
+// Reads the values back from a report's text, as its reader would, whatever they're shown as.
+import laws { Call, Ordering, Report }
+import random
+
+const escapes: List<(Char, Text)> = [
+  ('\n', `\n`),
+  ('\r', `\r`),
+  ('\t', `\t`),
+  ('"', `\"`),
+  ('\\', `\\`),
+]
+
+fn is_control(byte: u8) -> Bool { byte <= 31 or byte == 127 }
+
+// Returns the text that stands between the quotes, or none if it isn't escaped as it should be.
+fn unquote(written: Str) -> Text? {
+  var rest = try (try written.strip_prefix(`"`)).strip_suffix(`"`), text = ""
+  while not rest.is_empty() {
+    (char, size) = try first_char(rest)
+    text.push_char(char)
+    rest = rest[size..]
+  }
+
+  text
+}
+
+fn first_char(escaped: Str) -> (Char, Int)? {
+  for (char, escape) in escapes {
+    if escaped.starts_with(escape) { return (char, 2) }
+  }
+
+  if escaped[0] == '"' or is_control(escaped[0]) { return none }
+  if escaped[0] != '\\' { return try escaped.bytes.decode_char(0) }
+  digits = try (try escaped.strip_prefix(`\x`)).slice(0, 2)
+  code = try u8.of(try digits.parse_digits(16))
+  if digits != digits.lower_ascii() or not is_control(code) or code is 9 | 10 | 13 { return none }
+  (Char(code), 4)
+}
+
+fn reads_as(written: Str, text: Str) -> Bool {
+  is_plain = text != "" and text.trim_chars(" ") == text and not text.bytes.any(is_control)
+  if is_plain { written == text } else { unquote(written) is some(found) and found == text }
+}
+
+// The samples are their own positions, and each is shown as its text. Between them, these reports
+// name samples in every way that there is: alone, in a pair, a triple or a cycle, in the first
+// line, and as suspects.
+fn reports_on(size: Size) -> List<Report<Int>> {
+  samples = List.filled_by(size, i => i)
+  [
+    laws.check(
+      samples,
+      (_, _) => true,
+      (a, b) => if (a + 1) % size == b { :less } else { :unordered },
+      u64.wrap,
+    ),
+    laws.check(samples, (a, b) => a == b, (a, b) => Ordering.of_sign((a - b) / 2), u64.wrap),
+    laws.check(samples, (a, b) => a == b, (_, _) => :tied, u64.wrap),
+    laws.check(
+      samples,
+      (a, b) => a == b,
+      (a, b) => if a == b { :tied } else { :unordered },
+      _ => 0,
+    ),
+    // This one's first line names the same sample twice.
+    laws.check(samples, (_, _) => false, Ordering.of, u64.wrap),
+  ]
+}
+
+fn between(line: Str, before: Str, after: Str) -> Text {
+  parts = line.split_text(before)[1].split_text(after)
+  parts[..parts.size - 1].join(after)
+}
+
+fn arguments(call: Call) -> List<Size> {
+  match call {
+    :equal(a, b, _) | :compare(a, b, _) => [a, b]
+    :hash(a, _) => [a]
+  }
+}
+
+// Takes each mention of a sample in one counterexample: its position, and how it's written.
+fn expect_told_apart(mentions: [(Size, Text)], texts: [Text]) {
+  for (a, first) in mentions {
+    for (b, second) in mentions { expect (first == second) == (a == b) }
+  }
+
+  // A position is there just when the sample could be taken for another without it.
+  for (position, written) in mentions {
+    has_position = not reads_as(written, texts[position])
+    expect not has_position or written.starts_with("#{position} ")
+    value = if has_position { written.trim_prefix("#{position} ") } else { written[..] }
+    expect reads_as(value, texts[position])
+    expect has_position == mentions.any(((other, name)) => {
+      other != position and (name == value or reads_as(value, texts[other]))
+    })
+  }
+}
+
+// The texts can't hold the words around a value, or this couldn't take the lines apart.
+fn expect_readable(report: Report<Int>, texts: [Text]) {
+  paragraphs = report.describe(i => texts[i]).split_text("\n\n").map(part => part.lines())
+  expect paragraphs.map(lines => lines.size)
+    == "{report}".split_text("\n\n").map(part => part.lines().size)
+
+  if report.limiting_pair is some((a, b)) {
+    ending = if report.order == :weak { " tie without" } else { " are unordered" }
+    names = between(paragraphs[0][0], ", since ", ending).split_text(" and ")
+    expect_told_apart([(a, names[0]), (b, names[1])], texts)
+  }
+
+  for at, finding in report.findings {
+    var mentions = List<(Size, Text)>()
+    for line, call in finding.calls {
+      names = between(paragraphs[at + 1][line + 2], "(", ") is ").split_text(", ")
+      for i, position in arguments(call) { mentions.push((position, names[i])) }
+    }
+
+    expect_told_apart(mentions, texts)
+  }
+
+  for at, suspect in report.suspects.first_items(5) {
+    line = paragraphs[paragraphs.size - 1][at + 1]
+    value = between("\n{line}", "\n  #{suspect.position} ", " is in ")
+    expect reads_as(value, texts[suspect.position])
+  }
+}
+
+// Some of these pass for another one that's quoted, or that has a position in front.
+const awkward: List<Text> = [
+  "0",
+  "1",
+  "",
+  `""`,
+  " ",
+  `" "`,
+  "a\n",
+  `"a\n"`,
+  "#0 0",
+  "#1 0",
+  "#2 0",
+  `#1 ""`,
+]
+
+test "any three awkward values can be told apart" {
+  reports = reports_on(3)
+  for a in awkward {
+    for b in awkward {
+      for c in awkward {
+        for report in reports { expect_readable(report, [a, b, c]) }
+      }
+    }
+  }
+}
+
+test "values that imitate each other's positions can be told apart" (seed: u64) {
+  var rng = random.new(seed), texts: List<Text> = ["0", "0"]
+  for _ in 0..rng.below(7) { texts.push(awkward[rng.below(awkward.size)]) }
+  for _ in 0..rng.below(8) {
+    original = rng.below(texts.size)
+    texts[rng.below(texts.size)] = "#{original} {texts[original]}"
+  }
+
+  for report in reports_on(texts.size) { expect_readable(report, texts) }
+}
+
+fn expect_reads_back(text: Str) {
+  lines = laws.check([0], (_, _) => true, (_, _) => :greater, _ => 0).describe(_ => text).lines()
+  expect lines.size == 8
+  value = lines[7].trim_prefix("  #0 ").trim_suffix(" is in 1")
+  expect reads_as(value, text)
+  expect lines[4] == "    compare({value}, {value}) is greater"
+}
+
+test "any text stays on its line, and can be read back" (text: Text) { expect_reads_back(text) }
+
+test "any character can be read back, wherever it stands" {
+  for code in List.filled_by(256, i => i) + [0x2028, 0x3000, 0x1f600] {
+    char = Char.of(u32(code)) else panic("it's a character")
+    for text in ["{char}", "{char}a", "a{char}", "a{char}a", " {char}"] { expect_reads_back(text) }
+  }
+}
