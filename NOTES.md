@@ -7,6 +7,7 @@
 4. Unequal values that share a hash are never treated as a fault.
 5. My order is called total, weak or partial only if it is so on all my samples, and broken only if it's none of those.
 6. The samples that are blamed most are those in the most violations, whatever order I list them in.
+7. No value breaks a line of the report.
 
 ## Other rules
 - With no samples, nothing is broken and the order is total.

@@ -72,6 +72,10 @@ A violation is a set of different samples that breaks a law, however they're arr
 | `ties_alike` | tied values compare alike with any other | yes |
 | `no_cycles` | no chain a < b < … returns to a | yes |
 
+## How values are written
+These rules also apply to the text that your own `show` returns.
+- A value whose text is empty, begins or ends with a space, or holds a control character (codes 0 to 31, and 127) is written between double quotes, as in `hash("a\n")`. Inside them, the escapes are `\n`, `\r`, `\t`, `\"` and `\\`, and `\x` with two lower-case hex digits for any other control character. All other values are written as they are.
+
 ## What's proved
 - Every counterexample breaks the law that it names when the functions are called on it again.
 - If some different samples break a law, that law is reported.

@@ -8,6 +8,7 @@ import ./blame
 import ./definitions
 import ./evidence
 import ./kinds
+import ./naming
 import ./ordering
 import ./search
 import ./textbook
@@ -78,7 +79,9 @@ pub fn Report.values<T: Copy>(self, finding: Finding) -> List<T> {
 }
 
 // Puts the report into words, and calls `show` for each value that it mentions.
-pub fn Report.describe(self, show: fn(T) -> Text) -> Text { wording.describe(self, show) }
+pub fn Report.describe(self, show: fn(T) -> Text) -> Text {
+  wording.describe(self, value => naming.legible(show(value)))
+}
 
 pub Report<T: Shown> is Shown {
   fn text(self) -> Text { @describe(value => "{value}") }
