@@ -1,5 +1,9 @@
 # Notes
 
+## Open questions about the spec
+- **What if a position in front makes one sample read like another?** With the texts `0`, `0` and `#0 0`, the first becomes `#0 0`, just like the third. Samples that aren't alike are meant to get no position, but rule 7 comes first, so here the third is written `#2 #0 0`.
+- **Do Unicode's own line separators (U+0085, U+2028 and U+2029) break a line?** Here they don't count, since only codes 0 to 31 and 127 are to be escaped. A viewer that starts a new line at them will show such a value on two.
+
 ## Rules that must always hold
 1. Every counterexample breaks the law that it names when I call my functions on it again.
 2. If my samples break a law, I'm told so.
@@ -7,7 +11,7 @@
 4. Unequal values that share a hash are never treated as a fault.
 5. My order is called total, weak or partial only if it is so on all my samples, and broken only if it's none of those.
 6. The samples that are blamed most are those in the most violations, whatever order I list them in.
-7. No value breaks a line of the report.
+7. Two different samples in one counterexample are never written alike, and no value breaks a line of the report.
 
 ## Other rules
 - With no samples, nothing is broken and the order is total.
@@ -16,6 +20,7 @@
 - An order that has both unordered values and unequal ones that tie is partial.
 - A counterexample never uses one sample twice. If a law could only be broken that way, the simpler law that's also broken is reported in its place.
 - A value that's listed twice is two samples.
+- If a sample ties with itself but doesn't equal itself, the first line may name it twice. It's one sample, so it gets no position.
 - Of several counterexamples, the one with the earliest positions is shown. A cycle starts at its earliest sample.
 - A cycle has only `less` steps, and `a < a` and `a < b < a` count as cycles. A loop that needs a tie is reported under the law that it breaks, and a `greater` that isn't matched by a `less` breaks `compare_symmetric`.
 - Suspects with the same count are in the samples' order. The text lists the first five.

@@ -75,6 +75,9 @@ A violation is a set of different samples that breaks a law, however they're arr
 ## How values are written
 These rules also apply to the text that your own `show` returns.
 - A value whose text is empty, begins or ends with a space, or holds a control character (codes 0 to 31, and 127) is written between double quotes, as in `hash("a\n")`. Inside them, the escapes are `\n`, `\r`, `\t`, `\"` and `\\`, and `\x` with two lower-case hex digits for any other control character. All other values are written as they are.
+- If different samples of one counterexample would then be written alike, each of those gets its position in front, as in `equal(#0 0, #1 0)` for the floats 0.0 and -0.0. So do the two samples that the first line names.
+
+Values can still look alike to the eye in other ways, such as similar letters or invisible characters outside ASCII. The positions settle it: a counterexample's are on its `At` line, and the first line's are in `limiting_pair`.
 
 ## What's proved
 - Every counterexample breaks the law that it names when the functions are called on it again.
@@ -85,4 +88,4 @@ These rules also apply to the text that your own `show` returns.
 
 The proofs are checked for Int samples with any three functions, and cover the calls that return. The code never looks inside a sample, so other types take the same path.
 
-The counts, the ranking of suspects, a finding's `calls` and the report's `limiting_pair` are only tested, against a slow model. The text, `meets`, `objections` and the `Ordering` adapters are tested by examples.
+The counts, the ranking of suspects, a finding's `calls` and the report's `limiting_pair` are only tested, against a slow model. That values stay on their lines and can be told apart is only tested, by reading drawn texts back from reports. The rest of the text, `meets`, `objections` and the `Ordering` adapters are tested by examples.

@@ -19,3 +19,24 @@ fn escaped(char: Char) -> Text {
     else => if is_control(char) { "\\x{Int(char).hex(2)}" } else { "{char}" }
   }
 }
+
+// Returns a different name for each of the samples that are mentioned together, by position. It's
+// the sample's text, with its position in front if it would otherwise be written like another.
+pub fn distinct_names(positions: [Size], text_at: fn(Size) -> Text) -> Map<Size, Text> {
+  var names = Map<Size, Text>(), uses = Map<Text, Int>()
+  for position in Set.of(positions) {
+    text = text_at(position)
+    uses.increment(text)
+    names[position] = text
+  }
+
+  // A new name such as "#1 0" may be another sample's own text, and then that needs its position
+  // too. Such a text is longer than the one that was renamed, so the shortest go first.
+  for position in names.keys().sorted_by(position => names[position].size) {
+    if uses[names[position]] == 1 { continue }
+    names[position] = "#{position} {names[position]}"
+    uses.increment(names[position])
+  }
+
+  names
+}

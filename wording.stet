@@ -1,6 +1,7 @@
 // Puts a report into words.
 import ./evidence { Call }
 import ./laws { Finding, Report }
+import ./naming
 
 // The text stays short, and the report's `suspects` has the rest.
 const max_suspects_shown = 5
@@ -9,7 +10,8 @@ pub fn describe<T>(report: Report<T>, show: fn(T) -> Text) -> Text {
   var paragraphs: List<Text> = [summary(report, show)]
   for finding in report.findings {
     var lines: List<Text> = [heading(finding), "  At {position_list(finding.positions)}:"]
-    for call in finding.calls { lines.push("    {call_line(call, report.samples, show)}") }
+    names = naming.distinct_names(finding.positions, position => show(report.samples[position]))
+    for call in finding.calls { lines.push("    {call_line(call, names)}") }
     paragraphs.push(lines.join("\n"))
   }
 
@@ -23,7 +25,8 @@ fn summary<T>(report: Report<T>, show: fn(T) -> Text) -> Text {
   verdict = "Checked {checked} and found {broken}. The order is {report.order.name}"
   (a, b) = report.limiting_pair else return "{verdict}."
   reason = if report.order == :weak { "tie without being equal" } else { "are unordered" }
-  "{verdict}, since {show(report.samples[a])} and {show(report.samples[b])} {reason}."
+  names = naming.distinct_names([a, b], position => show(report.samples[position]))
+  "{verdict}, since {names[a]} and {names[b]} {reason}."
 }
 
 fn heading(finding: Finding) -> Text {
@@ -37,11 +40,11 @@ fn heading(finding: Finding) -> Text {
 
 fn position_list(positions: [Size]) -> Text { positions.map(position => "#{position}").join(", ") }
 
-fn call_line<T>(call: Call, samples: [T], show: fn(T) -> Text) -> Text {
+fn call_line(call: Call, names: Map<Size, Text>) -> Text {
   match call {
-    :equal(a, b, answer) => "equal({show(samples[a])}, {show(samples[b])}) is {answer}"
-    :compare(a, b, answer) => "compare({show(samples[a])}, {show(samples[b])}) is {answer.name}"
-    :hash(a, answer) => "hash({show(samples[a])}) is {answer}"
+    :equal(a, b, answer) => "equal({names[a]}, {names[b]}) is {answer}"
+    :compare(a, b, answer) => "compare({names[a]}, {names[b]}) is {answer.name}"
+    :hash(a, answer) => "hash({names[a]}) is {answer}"
   }
 }
 

@@ -67,3 +67,13 @@ test "only the samples that the caller shows alike get their positions" {
     "    compare(#0 20, 21) is less",
   ]
 }
+
+test "a value that reads like another's position and text gets its own position" {
+  texts: List<Text> = ["#2 0", "0", "0"]
+  report = laws.check([0, 1, 2], (a, b) => (a - b).abs() < 2, (_, _) => :tied, _ => 0)
+  expect report.describe(i => texts[i]).lines()[4..7] == [
+    "    equal(#0 #2 0, #1 0) is true",
+    "    equal(#1 0, #2 0) is true",
+    "    equal(#0 #2 0, #2 0) is false",
+  ]
+}
