@@ -14,10 +14,16 @@ pub spec fn is_cycle(answers: Answers, cycle: [Size]) -> Bool {
   is_chain(answers, cycle) and answers.is_less(cycle[cycle.size - 1], cycle[0])
 }
 
+// The shorter of two lists comes first. Of two that are as long, it's the one with the earlier
+// first position, then the earlier second, and so on.
+pub spec fn comes_no_later(positions: [Size], other: [Size]) -> Bool {
+  positions.size < other.size or (positions.size == other.size and positions <= other)
+}
+
 pub fn shortest_cycle(answers: Answers) -> List<Size>? {
   claim if result is some(cycle) { is_cycle(answers, cycle) }
   claim every other: List<Size> {
-    if is_cycle(answers, other) { result is some(cycle) and cycle.size <= other.size }
+    if is_cycle(answers, other) { result is some(cycle) and comes_no_later(cycle, other) }
   }
 
   var shortest: List<Size>? = none

@@ -1,6 +1,7 @@
 // A claim about a function that takes closures is proved only for the closures that the package
 // passes it. These look their answers up in arbitrary tables, so they stand for any functions.
 import ./answers { Answers }
+import ./cycles
 import ./laws { Law, Ordering, Report }
 import ./search
 import ./violations
@@ -40,12 +41,13 @@ pub fn counterexamples(functions: Functions, samples: [Int]) -> Report<Int> {
       and functions.break_law(finding.law, finding.positions.map(i => samples[i]))
   }
 
-  // If any samples break a law then it's reported, with a counterexample that's no longer.
+  // If any samples break a law then it's reported, with a counterexample that's shorter, or
+  // as short and no later. That goes for a cycle whichever of its samples it's written from.
   claim every law: Law, positions: List<Size> {
     if are_among(samples, positions)
         and (law == :no_cycles or violations.are_different(positions))
         and functions.break_law(law, positions.map(i => samples[i])) {
-      result.finding(law) is some(finding) and finding.positions.size <= positions.size
+      result.finding(law) is some(finding) and cycles.comes_no_later(finding.positions, positions)
     }
   }
 

@@ -24,7 +24,7 @@ pub fn find_all(answers: Answers, edit blame_by_sample: [Int]) -> List<Finding> 
   var findings = List<Finding>()
   for done, law in Law.all {
     invariant every finding in findings {
-      violations.is_shortest_break(answers, finding.law, finding.positions)
+      violations.is_first_break(answers, finding.law, finding.positions)
     }
 
     invariant every i in 0..done { is_covered(answers, findings, Law.all[i]) }
@@ -38,10 +38,11 @@ pub fn find_all(answers: Answers, edit blame_by_sample: [Int]) -> List<Finding> 
   findings
 }
 
-// Each finding has a shortest counterexample, and each law without a finding is kept.
+// Each finding has the earliest of the shortest counterexamples, and each law without a finding is
+// kept.
 pub spec fn are_findings_of(answers: Answers, findings: [Finding]) -> Bool {
   (every finding in findings {
-    violations.is_shortest_break(answers, finding.law, finding.positions)
+    violations.is_first_break(answers, finding.law, finding.positions)
   }) and every law: Law { is_covered(answers, findings, law) }
 }
 

@@ -11,7 +11,7 @@ import ./definitions { Law }
 // Returns the positions of the earliest samples that break the law, or of a shortest cycle.
 pub fn counterexample(answers: Answers, law: Law) -> List<Size>? {
   claim if result is some(found) {
-    is_shortest_break(answers, law, found)
+    is_first_break(answers, law, found)
   } else {
     is_kept(answers, law)
   }
@@ -26,7 +26,11 @@ pub fn counterexample(answers: Answers, law: Law) -> List<Size>? {
 
 fn first_single(answers: Answers, law: Law) -> List<Size>? {
   require law.shape == :single
-  claim if result is some(found) { breaks(answers, law, found) } else { is_kept(answers, law) }
+  claim if result is some(found) {
+    is_first_break(answers, law, found)
+  } else {
+    is_kept(answers, law)
+  }
 
   for a in 0..answers.size {
     if single_breaks(answers, law, a) { return [a] }
@@ -37,7 +41,11 @@ fn first_single(answers: Answers, law: Law) -> List<Size>? {
 
 fn first_pair(answers: Answers, law: Law) -> List<Size>? {
   require law.shape == :pair
-  claim if result is some(found) { breaks(answers, law, found) } else { is_kept(answers, law) }
+  claim if result is some(found) {
+    is_first_break(answers, law, found)
+  } else {
+    is_kept(answers, law)
+  }
 
   for a in 0..answers.size {
     invariant every x in 0..a {
@@ -54,7 +62,11 @@ fn first_pair(answers: Answers, law: Law) -> List<Size>? {
 
 fn first_triple(answers: Answers, law: Law) -> List<Size>? {
   require law.shape == :triple
-  claim if result is some(found) { breaks(answers, law, found) } else { is_kept(answers, law) }
+  claim if result is some(found) {
+    is_first_break(answers, law, found)
+  } else {
+    is_kept(answers, law)
+  }
 
   for a in 0..answers.size {
     invariant every x in 0..a {

@@ -35,9 +35,11 @@ pub spec fn are_different(positions: [Size]) -> Bool {
   }
 }
 
-pub spec fn is_shortest_break(answers: Answers, law: Law, positions: [Size]) -> Bool {
+pub spec fn is_first_break(answers: Answers, law: Law, positions: [Size]) -> Bool {
   breaks(answers, law, positions) and every other: List<Size> {
-    if breaks(answers, law, other) { positions.size <= other.size }
+    if breaks(answers, law, other) and (law == :no_cycles or are_different(other)) {
+      cycles.comes_no_later(positions, other)
+    }
   }
 }
 

@@ -41,6 +41,29 @@ fn World.shortest_cycle_size(self) -> Int? {
   none
 }
 
+// Tries each way to go on from this start, the earliest first, until one makes a cycle of the size.
+fn World.earliest_cycle_from(self, start: [Int], size: Int) -> List<Int>? {
+  if start.size == size {
+    return if @replay(:no_cycles, start) { copy start } else { none }
+  }
+
+  for next in @values() {
+    if start.last() is some(last) and (next <= start[0] or @compare[last][next] != :less) {
+      continue
+    }
+
+    if @earliest_cycle_from(start + [next], size) is some(cycle) { return cycle }
+  }
+
+  none
+}
+
+fn World.earliest_shortest_cycle(self) -> List<Int>? {
+  @earliest_cycle_from([], try @shortest_cycle_size())
+}
+
+fn cycle_in(report: Report<Int>) -> List<Int>? { report.values(try report.finding(:no_cycles)) }
+
 fn World.is_at_most(self, a: Int, b: Int) -> Bool { @compare[a][b] is :less | :tied }
 
 // This goes by the textbook's definitions, and not by the package's laws.
@@ -111,6 +134,7 @@ fn expect_model(world: World) {
   cycle_size = world.shortest_cycle_size()
   if cycle_size is not none { broken.push(:no_cycles) }
   expect report.finding(:no_cycles)?.positions.size == cycle_size
+  expect cycle_in(report) == world.earliest_shortest_cycle()
   expect report.findings.map(finding => finding.law) == broken
   for finding in report.findings {
     expect world.replay(finding.law, report.values(finding))
@@ -217,6 +241,25 @@ test "cycles in sparse comparisons match the model" (seed: u64) {
   cycle = report.finding(:no_cycles) else panic("the ring wasn't found")
   expect world.replay(:no_cycles, report.values(cycle))
   expect cycle.positions.size == world.shortest_cycle_size()
+  expect report.values(cycle) == world.earliest_shortest_cycle()
+}
+
+test "the earliest of many cycles that are equally short is shown" (seed: u64) {
+  // The values are in a ring of layers, and each is less than most of those in the next layer.
+  var rng = random.new(seed)
+  layer_count = 2 + rng.below(5)
+  var layers = List.filled_by(3 * layer_count, i => i % layer_count)
+  rng.shuffle(edit layers)
+  values = List.filled_by(layers.size, i => i)
+  world = World {
+    equal: values.map(a => values.map(b => a == b)),
+    compare: layers.map(a => layers.map(b => {
+      if (a + 1) % layer_count == b and rng.below(3) > 0 { Ordering.less } else { :unordered }
+    })),
+    hash: values.map(_ => 0),
+  }
+
+  expect cycle_in(world.check(values)) == world.earliest_shortest_cycle()
 }
 
 fn blame_by_value(report: Report<Int>) -> Map<Int, Int> {
