@@ -7,7 +7,7 @@
 ## Rules that must always hold
 1. Every counterexample breaks the law that it names when I call my functions on it again.
 2. If my samples break a law, I'm told so.
-3. A reported ordering cycle is a shortest one among my samples.
+3. A reported ordering cycle is a shortest one among my samples, and the earliest of those.
 4. Unequal values that share a hash are never treated as a fault.
 5. My order is called total, weak or partial only if it is so on all my samples, and broken only if it's none of those.
 6. The samples that are blamed most are those in the most violations, whatever order I list them in.
@@ -21,6 +21,6 @@
 - A counterexample never uses one sample twice. If a law could only be broken that way, the simpler law that's also broken is reported in its place.
 - A value that's listed twice is two samples.
 - If a sample ties with itself but doesn't equal itself, the first line may name it twice. It's one sample, so it gets no position.
-- Of several counterexamples, the one with the earliest positions is shown. A cycle starts at its earliest sample.
+- A cycle is written from its earliest sample, in rising order.
 - A cycle has only `less` steps, and `a < a` and `a < b < a` count as cycles. A loop that needs a tie is reported under the law that it breaks, and a `greater` that isn't matched by a `less` breaks `compare_symmetric`.
 - Suspects with the same count are in the samples' order. The text lists the first five.

@@ -81,8 +81,8 @@ Values can still look alike to the eye in other ways, such as similar letters or
 
 ## What's proved
 - Every counterexample breaks the law that it names when the functions are called on it again.
-- If some different samples break a law, that law is reported.
-- If the samples have an ordering cycle, one is reported, and none among them is shorter.
+- If some different samples break a law, that law is reported, with the counterexample that has the earliest first position, then the earliest second, and so on.
+- If the samples have an ordering cycle, one is reported, and none among them is shorter, or as short and earlier in that same way.
 - A report has no findings exactly when, on the samples, equality is an equivalence, the comparison is an order in which equal values tie, and equal values have one hash. So a hash that unequal values share is never a fault.
 - The order is called total, weak, partial or broken exactly when it is so on the samples, by the definitions in textbook.stet.
 

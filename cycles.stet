@@ -1,4 +1,4 @@
-// Finds a shortest ordering cycle, by a breadth-first search from each sample.
+// Finds the earliest of the shortest ordering cycles, by a breadth-first search from each sample.
 part proofs/cycles
 
 import ./answers { Answers }
@@ -30,9 +30,11 @@ pub fn shortest_cycle(answers: Answers) -> List<Size>? {
   for start in 0..answers.size {
     invariant every other: List<Size> {
       if is_cycle(answers, other) and other[0] < start {
-        shortest is some(cycle) and cycle.size <= other.size
+        shortest is some(cycle) and comes_no_later(cycle, other)
       }
     }
+
+    invariant if shortest is some(cycle) { is_cycle(answers, cycle) and cycle[0] < start }
 
     size_to_beat = shortest?.size else Int.max_value()
     if shortest_from(answers, start, size_to_beat) is some(cycle) { shortest = cycle }
@@ -41,57 +43,100 @@ pub fn shortest_cycle(answers: Answers) -> List<Size>? {
   shortest
 }
 
-// Returns a shortest cycle that begins at `start`, unless it would be no shorter than the one to
-// beat.
+// Returns the earliest of the shortest cycles that begin at `start`, unless it would be no shorter
+// than the one to beat.
 fn shortest_from(answers: Answers, start: Size, size_to_beat: Int) -> List<Size>? {
   require start < answers.size
-  claim if result is some(cycle) { is_cycle(answers, cycle) and cycle.size < size_to_beat }
-  claim no_cycle_below(answers, start, result?.size else size_to_beat)
+  claim if result is some(cycle) {
+    is_cycle(answers, cycle) and cycle[0] == start and cycle.size < size_to_beat
+  }
 
-  // For each sample, a shortest chain to it from the start. It's empty until one is found.
+  claim if result is some(cycle) {
+    no_cycle_before(answers, start, cycle)
+  } else {
+    no_cycle_below(answers, start, size_to_beat)
+  }
+
+  // For each sample, the earliest of the shortest chains to it from the start. It's empty until one
+  // is found.
   var chains = List.filled(answers.size, List<Size>())
   chains[start] = [start]
+
+  // Where the longest chains end. They're in the order of those chains, and not of their own
+  // positions, so the first to reach a sample or return to the start is the earliest that does.
+  var ends: List<Size> = [start]
   for size in 1..size_to_beat {
-    invariant chains.size == answers.size and chains[start].size == 1
+    invariant chains.size == answers.size and chains[start] == [start]
     invariant are_chains_from(answers, start, chains, max(size - 1, 1))
+    invariant are_ends(chains, ends, max(size - 1, 1))
     invariant is_extended_below(answers, chains, size - 1)
     invariant never_returns_below(answers, start, chains, size)
 
-    if size > 1 and not extend_chains(answers, start, edit chains, size - 1) {
+    if size > 1 {
+      ends = extend_chains(answers, start, edit chains, ends, size - 1)
+    }
+
+    prove is_extended_below(answers, chains, size)
+    prove never_returns_below(answers, start, chains, size)
+    if ends.is_empty() {
       proof search_misses_nothing(answers, start, chains, size_to_beat)
       return none
     }
 
-    for last, chain in chains {
-      if chain.size == size and answers.is_less(last, start) { return chain }
+    for at, last in ends {
+      invariant every i in 0..at { not answers.is_less(ends[i], start) }
+
+      if answers.is_less(last, start) {
+        proof first_return_is_earliest(answers, start, chains, ends, size, at)
+        return chains[last]
+      }
     }
 
+    prove never_returns_below(answers, start, chains, size + 1)
     proof search_misses_nothing(answers, start, chains, size + 1)
   }
 
   none
 }
 
-// Continues each chain of this size to the samples that have no chain yet. Returns whether it
-// reached any.
-fn extend_chains(answers: Answers, start: Size, edit chains: [List<Size>], size: Int) -> Bool {
+// Continues the chains with these ends to the samples that have no chain yet, and returns those
+// samples in the order that they were reached.
+fn extend_chains(
+  answers: Answers,
+  start: Size,
+  edit chains: [List<Size>],
+  ends: [Size],
+  size: Int,
+) -> List<Size> {
   proved require size >= 1 and are_chains_from(answers, start, chains, size)
-  claim are_chains_from(answers, start, chains, if result { size + 1 } else { size })
+  proved require are_ends(chains, ends, size)
+  claim are_chains_from(answers, start, chains, size + 1)
   claim only_added(old chains, chains, size + 1)
-  claim every last in 0..answers.size {
-    if chains[last].size == size { is_extended(answers, chains, last, answers.size) }
-  }
+  claim are_ends(chains, result, size + 1)
+  claim every last in ends { is_extended(answers, chains, last, answers.size) }
 
-  var has_grown = false
-  for last in 0..answers.size {
-    if chains[last].size != size { continue }
+  var reached = List<Size>()
+  for at, last in ends {
+    invariant are_chains_from(answers, start, chains, size + 1)
+    invariant only_added(old chains, chains, size + 1)
+    invariant are_ends(chains, reached, size + 1)
+    invariant every i in 0..at { is_extended(answers, chains, ends[i], answers.size) }
+    invariant if at < ends.size { are_before(chains, size + 1, chains[ends[at]] + [0]) }
+
     for next in 0..answers.size {
+      invariant are_chains_from(answers, start, chains, size + 1)
+      invariant only_added(old chains, chains, size + 1)
+      invariant are_ends(chains, reached, size + 1)
+      invariant every i in 0..at { is_extended(answers, chains, ends[i], answers.size) }
+      invariant is_extended(answers, chains, last, next)
+      invariant are_before(chains, size + 1, chains[last] + [next])
+
       if chains[next].is_empty() and answers.is_less(last, next) {
         chains[next] = chains[last] + [next]
-        has_grown = true
+        reached.push(next)
       }
     }
   }
 
-  has_grown
+  reached
 }

@@ -8,7 +8,7 @@ import ./answers { Answers }
 import ./cycles
 import ./definitions { Law }
 
-// Returns the positions of the earliest samples that break the law, or of a shortest cycle.
+// Returns the positions of the earliest samples that break the law, among the fewest that do.
 pub fn counterexample(answers: Answers, law: Law) -> List<Size>? {
   claim if result is some(found) {
     is_first_break(answers, law, found)
