@@ -66,7 +66,6 @@ fn shortest_from(answers: Answers, start: Size, size_to_beat: Int) -> List<Size>
   // positions, so the first to reach a sample or return to the start is the earliest that does.
   var ends: List<Size> = [start]
   for size in 1..size_to_beat {
-    invariant chains.size == answers.size and chains[start] == [start]
     invariant are_chains_from(answers, start, chains, max(size - 1, 1))
     invariant are_ends(chains, ends, max(size - 1, 1))
     invariant is_extended_below(answers, chains, size - 1)
@@ -77,7 +76,6 @@ fn shortest_from(answers: Answers, start: Size, size_to_beat: Int) -> List<Size>
     }
 
     prove is_extended_below(answers, chains, size)
-    prove never_returns_below(answers, start, chains, size)
     if ends.is_empty() {
       proof search_misses_nothing(answers, start, chains, size_to_beat)
       return none
@@ -91,9 +89,6 @@ fn shortest_from(answers: Answers, start: Size, size_to_beat: Int) -> List<Size>
         return chains[last]
       }
     }
-
-    prove never_returns_below(answers, start, chains, size + 1)
-    proof search_misses_nothing(answers, start, chains, size + 1)
   }
 
   none
@@ -117,18 +112,13 @@ fn extend_chains(
 
   var reached = List<Size>()
   for at, last in ends {
-    invariant are_chains_from(answers, start, chains, size + 1)
     invariant only_added(old chains, chains, size + 1)
     invariant are_ends(chains, reached, size + 1)
-    invariant every i in 0..at { is_extended(answers, chains, ends[i], answers.size) }
+
+    // Each new chain so far comes before the earliest that could go through this end.
     invariant if at < ends.size { are_before(chains, size + 1, chains[ends[at]] + [0]) }
 
     for next in 0..answers.size {
-      invariant are_chains_from(answers, start, chains, size + 1)
-      invariant only_added(old chains, chains, size + 1)
-      invariant are_ends(chains, reached, size + 1)
-      invariant every i in 0..at { is_extended(answers, chains, ends[i], answers.size) }
-      invariant is_extended(answers, chains, last, next)
       invariant are_before(chains, size + 1, chains[last] + [next])
 
       if chains[next].is_empty() and answers.is_less(last, next) {

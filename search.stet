@@ -23,10 +23,6 @@ pub fn find_all(answers: Answers, edit blame_by_sample: [Int]) -> List<Finding> 
 
   var findings = List<Finding>()
   for done, law in Law.all {
-    invariant every finding in findings {
-      violations.is_first_break(answers, finding.law, finding.positions)
-    }
-
     invariant every i in 0..done { is_covered(answers, findings, Law.all[i]) }
 
     positions = violations.counterexample(answers, law) else continue

@@ -73,8 +73,8 @@ pub proof fn laws_make_an_order(answers: Answers) {
         and if answers.equal(a, b) { answers.is_tied(a, b) }
     }
   } by {
-    prove not breaks(answers, :compare_symmetric, [a, b])
-    prove not breaks(answers, :equal_ties, [a, b])  // This gives the second half.
+    prove not breaks(answers, :compare_symmetric, [a, b])  // This gives the first half.
+    prove not breaks(answers, :equal_ties, [a, b])         // This gives the second half.
   }
 
   prove every a in 0..answers.size {
@@ -84,7 +84,7 @@ pub proof fn laws_make_an_order(answers: Answers) {
       }
     }
   } by {
-    prove not breaks(answers, :ties_alike, [a, b, c])
+    prove not breaks(answers, :ties_alike, [a, b, c])  // This settles a first step that ties.
     prove not breaks(answers, :ties_alike, [b, c, a])
 
     // That leaves two steps that both rise, and by symmetry they can't end where they began.
@@ -108,8 +108,8 @@ pub proof fn laws_make_it_hashable(answers: Answers) {
       if answers.equal(a, b) { answers.equal(b, a) and answers.hash(a) == answers.hash(b) }
     }
   } by {
-    prove not breaks(answers, :equal_symmetric, [a, b])
-    prove not breaks(answers, :equal_hashes, [a, b])  // This gives the second half.
+    prove not breaks(answers, :equal_symmetric, [a, b])  // This gives the first half.
+    prove not breaks(answers, :equal_hashes, [a, b])     // This gives the second half.
   }
 
   prove every a in 0..answers.size {

@@ -48,10 +48,6 @@ fn first_pair(answers: Answers, law: Law) -> List<Size>? {
   }
 
   for a in 0..answers.size {
-    invariant every x in 0..a {
-      every y in 0..answers.size { not pair_breaks(answers, law, x, y) }
-    }
-
     for b in 0..answers.size {
       if pair_breaks(answers, law, a, b) { return [a, b] }
     }

@@ -112,8 +112,6 @@ proof fn first_return_is_earliest(
     keeps_up_with(answers, chains, other, other.size - 1)
     spec last = other[other.size - 1]
     prove chains[last].size == size and other.size == size
-    prove chains[last] <= other
-    prove chains[ends[at]] <= chains[last]
   }
 }
 
@@ -125,8 +123,5 @@ proof fn keeps_up_with(answers: Answers, chains: [List<Size>], chain: [Size], i:
   if i > 0 {
     keeps_up_with(answers, chains, chain, i - 1)
     prove is_extended(answers, chains, chain[i - 1], answers.size)
-    prove comes_no_later(chains[chain[i]], chains[chain[i - 1]] + [chain[i]])
-    prove chain[..i + 1] == chain[..i] + [chain[i]]
-    prove comes_no_later(chains[chain[i - 1]] + [chain[i]], chain[..i + 1])
   }
 }
