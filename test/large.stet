@@ -17,7 +17,12 @@ fn main() {
   if not check(Ordering.of).meets(:total) { panic("the integers weren't in a total order") }
 
   // The only cycle has every sample in it.
-  if check(in_one_ring).finding(:no_cycles)?.positions.size != size { panic("the ring was missed") }
+  ring = check(in_one_ring)
+  if ring.finding(:no_cycles)?.positions.size != size { panic("the ring was missed") }
+
+  // Its steps all read differently, even if every sample is shown alike.
+  cycle_lines = ring.describe(_ => "\n").split_text("\n\n")[2].lines()
+  if Set.of(cycle_lines[2..]).size != size { panic("the ring's samples weren't told apart") }
 
   // One sample ties with all the rest, and so is in a violation with any two of them.
   report = check((a, b) => if a == 500 or b == 500 { :tied } else { Ordering.of(a, b) })
