@@ -12,6 +12,7 @@ import ./naming
 import ./ordering
 import ./search
 import ./textbook
+import ./violations
 import ./wording
 
 pub type Law = definitions.Law
@@ -47,6 +48,7 @@ pub fn check<T>(
 
   claim identical(result.samples, old samples)
   claim search.are_findings_of(given, result.findings)
+  claim every finding in result.findings { violations.are_different(finding.positions) }
   claim result.order == textbook.kind_of(given)
 
   // Lawful functions are never accused, whatever hashes they share, and others never pass.

@@ -34,8 +34,8 @@ pub fn find_all(answers: Answers, edit blame_by_sample: [Int]) -> List<Finding> 
   findings
 }
 
-// Each finding has the earliest of the shortest counterexamples, and each law without a finding is
-// kept.
+// Each finding has the earliest of the shortest counterexamples, which uses no sample twice, and
+// each law without a finding is kept.
 pub spec fn are_findings_of(answers: Answers, findings: [Finding]) -> Bool {
   (every finding in findings {
     violations.is_first_break(answers, finding.law, finding.positions)

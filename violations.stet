@@ -20,7 +20,11 @@ pub fn counterexample(answers: Answers, law: Law) -> List<Size>? {
     :single => first_single(answers, law)
     :pair => first_pair(answers, law)
     :triple => first_triple(answers, law)
-    :cycle => cycles.shortest_cycle(answers)
+    :cycle => {
+      cycle = try cycles.shortest_cycle(answers)
+      proof shortest_cycle_has_no_repeats(answers, cycle)
+      cycle
+    }
   }
 }
 

@@ -36,7 +36,7 @@ pub spec fn are_different(positions: [Size]) -> Bool {
 }
 
 pub spec fn is_first_break(answers: Answers, law: Law, positions: [Size]) -> Bool {
-  breaks(answers, law, positions) and every other: List<Size> {
+  breaks(answers, law, positions) and are_different(positions) and every other: List<Size> {
     if breaks(answers, law, other) and (law == :no_cycles or are_different(other)) {
       cycles.comes_no_later(positions, other)
     }
@@ -46,5 +46,21 @@ pub spec fn is_first_break(answers: Answers, law: Law, positions: [Size]) -> Boo
 pub spec fn is_kept(answers: Answers, law: Law) -> Bool {
   every positions: List<Size> {
     if law == :no_cycles or are_different(positions) { not breaks(answers, law, positions) }
+  }
+}
+
+// The part of a cycle between two visits to one sample would be a shorter cycle.
+proof fn shortest_cycle_has_no_repeats(answers: Answers, cycle: [Size]) {
+  require cycles.is_cycle(answers, cycle)
+  require every other: List<Size> {
+    if cycles.is_cycle(answers, other) { cycles.comes_no_later(cycle, other) }
+  }
+
+  claim are_different(cycle)
+
+  prove every i in 0..cycle.size {
+    every j in 0..i { cycle[i] != cycle[j] }
+  } by {
+    prove if cycle[i] == cycle[j] { cycles.is_cycle(answers, cycle[j..i]) }
   }
 }
