@@ -2,12 +2,41 @@
 import ./answers { Answers }
 import ./definitions { Law }
 import ./ordering { Ordering }
+import ./violations
 
 // A call of one of the author's functions: the positions of its arguments, and then its answer.
 pub type Call = equal(Size, Size, Bool) | compare(Size, Size, Ordering) | hash(Size, u64)
 
+pub spec fn is_about(call: Call, positions: [Size]) -> Bool {
+  match call {
+    :equal(a, b, _) | :compare(a, b, _) => positions.has(a) and positions.has(b)
+    :hash(a, _) => positions.has(a)
+  }
+}
+
+pub spec fn gives(answers: Answers, call: Call) -> Bool {
+  match call {
+    :equal(a, b, answer) => a < answers.size and b < answers.size and answers.equal(a, b) == answer
+    :compare(a, b, answer) =>
+      a < answers.size and b < answers.size and answers.compare(a, b) == answer
+    :hash(a, answer) => a < answers.size and answers.hash(a) == answer
+  }
+}
+
+// The calls are true, and their reader needs no others, since any functions at all that gave these
+// answers would break the law.
+pub spec fn are_evidence(answers: Answers, law: Law, positions: [Size], calls: [Call]) -> Bool {
+  (every call in calls { is_about(call, positions) and gives(answers, call) })
+    and every other: Answers {
+      if calls.all(call => gives(other, call)) { violations.breaks(other, law, positions) }
+    }
+}
+
 // Returns the calls whose answers can't all stand, given a counterexample to the law.
 pub fn calls_for(answers: Answers, law: Law, positions: [Size]) -> List<Call> {
+  proved require violations.breaks(answers, law, positions)
+  claim are_evidence(answers, law, positions, result)
+
   match (law, positions) {
     (:equal_reflexive, [a]) => [equal(answers, a, a)]
     (:equal_symmetric, [a, b]) => [equal(answers, a, b), equal(answers, b, a)]

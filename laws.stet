@@ -49,6 +49,7 @@ pub fn check<T>(
   claim identical(result.samples, old samples)
   claim search.are_findings_of(given, result.findings)
   claim every finding in result.findings { violations.are_different(finding.positions) }
+  claim search.have_evidence(given, result.findings)
   claim result.order == textbook.kind_of(given)
 
   // Lawful functions are never accused, whatever hashes they share, and others never pass.

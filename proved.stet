@@ -2,7 +2,8 @@
 // passes it. These look their answers up in arbitrary tables, so they stand for any functions.
 import ./answers { Answers }
 import ./cycles
-import ./laws { Law, Ordering, Report }
+import ./evidence
+import ./laws { Call, Law, Ordering, Report }
 import ./search
 import ./violations
 
@@ -67,6 +68,52 @@ pub fn counterexamples(functions: Functions, samples: [Int]) -> Report<Int> {
     }
   } by {
     replay_agrees(answers, functions, samples, law, positions)
+  }
+
+  report
+}
+
+spec fn Functions.give(self, samples: [Int], call: Call) -> Bool {
+  match call {
+    :equal(a, b, answer) =>
+      a < samples.size and b < samples.size and @equal(samples[a], samples[b]) == answer
+    :compare(a, b, answer) =>
+      a < samples.size and b < samples.size and @compare(samples[a], samples[b]) == answer
+    :hash(a, answer) => a < samples.size and @hash(samples[a]) == answer
+  }
+}
+
+pub fn calls(functions: Functions, others: Functions, samples: [Int]) -> Report<Int> {
+  // Each call is on the counterexample's samples, and gives the same answer when it's made again.
+  claim every finding in result.findings {
+    every call in finding.calls {
+      evidence.is_about(call, finding.positions) and functions.give(samples, call)
+    }
+  }
+
+  // No call is missing, since any other functions that give these answers break the law too.
+  claim every finding in result.findings {
+    if finding.calls.all(call => others.give(samples, call)) {
+      are_among(samples, finding.positions)
+        and others.break_law(finding.law, finding.positions.map(i => samples[i]))
+    }
+  }
+
+  report = functions.check(samples)
+  spec answers = functions.tabulate(samples)
+  spec other_answers = others.tabulate(samples)
+  prove search.have_evidence(answers, report.findings)
+  prove is_table_of(answers, functions, samples)
+  prove is_table_of(other_answers, others, samples)
+  prove every finding in report.findings {
+    if finding.calls.all(call => others.give(samples, call)) {
+      are_among(samples, finding.positions)
+        and others.break_law(finding.law, finding.positions.map(i => samples[i]))
+    }
+  } by {
+    prove finding.calls.all(call => evidence.gives(other_answers, call))
+    prove violations.breaks(other_answers, finding.law, finding.positions)
+    replay_agrees(other_answers, others, samples, finding.law, finding.positions)
   }
 
   report

@@ -20,6 +20,7 @@ pub data Finding {
 // Returns a finding for each broken law, and adds its violations to the samples' blame.
 pub fn find_all(answers: Answers, edit blame_by_sample: [Int]) -> List<Finding> {
   claim are_findings_of(answers, result)
+  claim have_evidence(answers, result)
 
   var findings = List<Finding>()
   for done, law in Law.all {
@@ -40,6 +41,12 @@ pub spec fn are_findings_of(answers: Answers, findings: [Finding]) -> Bool {
   (every finding in findings {
     violations.is_first_break(answers, finding.law, finding.positions)
   }) and every law: Law { is_covered(answers, findings, law) }
+}
+
+pub spec fn have_evidence(answers: Answers, findings: [Finding]) -> Bool {
+  every finding in findings {
+    evidence.are_evidence(answers, finding.law, finding.positions, finding.calls)
+  }
 }
 
 spec fn is_covered(answers: Answers, findings: [Finding], law: Law) -> Bool {
