@@ -51,6 +51,7 @@ pub fn check<T>(
   claim every finding in result.findings { violations.are_different(finding.positions) }
   claim search.have_evidence(given, result.findings)
   claim result.order == textbook.kind_of(given)
+  claim kinds.is_limiting_pair(given, result.order, result.limiting_pair)
 
   // Lawful functions are never accused, whatever hashes they share, and others never pass.
   claim result.findings.is_empty() == (textbook.is_order(given) and textbook.is_hashable(given))

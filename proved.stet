@@ -119,6 +119,27 @@ pub fn calls(functions: Functions, others: Functions, samples: [Int]) -> Report<
   report
 }
 
+pub fn limiting_pair(functions: Functions, samples: [Int]) -> Report<Int> {
+  claim (result.limiting_pair is not none) == (result.order is :weak | :partial)
+
+  // The first line's reason holds when the functions are called on those samples again.
+  claim if result.limiting_pair is some((a, b)) {
+    a < samples.size
+      and b < samples.size
+      and if result.order == :weak {
+        functions.compare(samples[a], samples[b]) == :tied
+          and not functions.equal(samples[a], samples[b])
+      } else {
+        functions.compare(samples[a], samples[b]) == :unordered
+      }
+  }
+
+  report = functions.check(samples)
+  spec answers = functions.tabulate(samples)
+  prove is_table_of(answers, functions, samples)
+  report
+}
+
 spec fn is_table_of(answers: Answers, functions: Functions, samples: [Int]) -> Bool {
   answers.size == samples.size and every a in 0..samples.size {
     answers.hash(a) == functions.hash(samples[a]) and every b in 0..samples.size {
