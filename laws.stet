@@ -84,11 +84,17 @@ pub fn Report.values<T: Copy>(self, finding: Finding) -> List<T> {
 
 // Puts the report into words, and calls `show` for each value that it mentions.
 pub fn Report.describe(self, show: fn(T) -> Text) -> Text {
+  claim not result.is_empty()
+
   wording.describe(self, value => naming.legible(show(value)))
 }
 
 pub Report<T: Shown> is Shown {
-  fn text(self) -> Text { @describe(value => "{value}") }
+  fn text(self) -> Text {
+    claim not result.is_empty()
+
+    @describe(value => "{value}")
+  }
 }
 
 // Whether every law is kept, and the order is of this kind or a stronger one. A sort or a sorted
@@ -100,5 +106,7 @@ pub fn Report.meets(self, weakest: OrderKind) -> Bool {
 // Returns the report's text, or an empty one if it `meets` this kind of order. A test that expects
 // an empty text then prints what was found, line by line.
 pub fn Report.objections<T: Shown>(self, weakest: OrderKind) -> Text {
+  claim result.is_empty() == @meets(weakest)
+
   if @meets(weakest) { "" } else { "{self}" }
 }

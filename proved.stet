@@ -3,8 +3,9 @@
 import ./answers { Answers }
 import ./cycles
 import ./evidence
-import ./laws { Call, Law, Ordering, Report }
+import ./laws { Call, Law, OrderKind, Ordering, Report }
 import ./search
+import ./textbook
 import ./violations
 
 pub data Functions {
@@ -138,6 +139,47 @@ pub fn limiting_pair(functions: Functions, samples: [Int]) -> Report<Int> {
   spec answers = functions.tabulate(samples)
   prove is_table_of(answers, functions, samples)
   report
+}
+
+pub fn meets(functions: Functions, samples: [Int], weakest: OrderKind) -> Bool {
+  spec answers = functions.tabulate(samples)
+  spec kind = textbook.kind_of(answers)
+
+  // A user's test passes exactly when the textbook says that it should.
+  claim result
+    == (textbook.is_hashable(answers) and match weakest {
+      :total => kind == :total
+      :weak => kind is :total | :weak
+      :partial | :broken => kind != :broken
+    })
+
+  // Functions that pass can't scramble a sort, by std's own account of what a sort needs.
+  claim if result and weakest is :total | :weak {
+    is_strict_weak_order(samples, (a, b) => functions.compare(a, b) == :less)
+  }
+
+  // They can't lose a key in a hashed or a sorted map, or merge two keys if the order is total.
+  claim if result {
+    every a in samples {
+      every b in samples {
+        if functions.equal(a, b) {
+          functions.hash(a) == functions.hash(b) and functions.compare(a, b) == :tied
+        } else {
+          weakest != :total or functions.compare(a, b) is :less | :greater
+        }
+      }
+    }
+  }
+
+  report = functions.check(samples)
+  prove is_table_of(answers, functions, samples)
+  report.meets(weakest)
+}
+
+pub fn objections(functions: Functions, samples: [Int], weakest: OrderKind) -> Text {
+  claim (result == "") == meets(functions, samples, weakest)
+
+  functions.check(samples).objections(weakest)
 }
 
 spec fn is_table_of(answers: Answers, functions: Functions, samples: [Int]) -> Bool {

@@ -7,6 +7,8 @@ import ./naming
 const max_suspects_shown = 5
 
 pub fn describe<T>(report: Report<T>, show: fn(T) -> Text) -> Text {
+  claim not result.is_empty()
+
   var paragraphs: List<Text> = [summary(report, show)]
   for finding in report.findings {
     var lines: List<Text> = [heading(finding), "  At {position_list(finding.positions)}:"]
@@ -20,6 +22,8 @@ pub fn describe<T>(report: Report<T>, show: fn(T) -> Text) -> Text {
 }
 
 fn summary<T>(report: Report<T>, show: fn(T) -> Text) -> Text {
+  claim not result.is_empty()
+
   checked = report.samples.size.with_noun("sample", "samples")
   broken = report.findings.size.with_noun("broken law", "broken laws")
   verdict = "Checked {checked} and found {broken}. The order is {report.order.name}"

@@ -153,6 +153,16 @@ fn expect_model(world: World) {
   expect report.suspects.map(suspect => (Int(suspect.position), suspect.violations))
     == ranked.map(value => (value, blame[value]))
   expect report.suspects.is_empty() == report.findings.is_empty()
+
+  met: List<OrderKind> = match world.kind() {
+    _ if not broken.is_empty() => []
+    :total => [:total, :weak, :partial, :broken]
+    :weak => [:weak, :partial, :broken]
+    :partial => [:partial, :broken]
+    :broken => panic("the order is broken, but no law is")
+  }
+
+  expect OrderKind.all.filter(weakest => report.meets(weakest)) == met
 }
 
 // Returns a lawful world with a few wrong answers, since a wholly random one breaks every law.
@@ -260,6 +270,16 @@ test "the earliest of many cycles that are equally short is shown" (seed: u64) {
   }
 
   expect cycle_in(world.check(values)) == world.earliest_shortest_cycle()
+}
+
+test "the objections are the whole report, unless it meets the kind" {
+  for seed in 0..300 {
+    world = nearly_lawful(u64(seed))
+    report = world.check(world.values())
+    for weakest in OrderKind.all {
+      expect report.objections(weakest) == if report.meets(weakest) { "" } else { "{report}" }
+    }
+  }
 }
 
 fn blame_by_value(report: Report<Int>) -> Map<Int, Int> {
