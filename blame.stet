@@ -3,6 +3,7 @@
 // A violation is a law and a set of samples that breaks it. The set counts once, however many of
 // its arrangements break the law, so the counts don't depend on how the samples are listed.
 import ./answers { Answers }
+import ./counts { tally }
 import ./definitions { Law }
 import ./violations { pair_breaks, single_breaks, triple_breaks }
 
@@ -14,6 +15,8 @@ pub data Suspect { position: Size, violations: Int }
 // Cycles aren't counted. There can be exponentially many, and a shortest one always holds a
 // violation of another law, which is counted.
 pub fn count_violations(answers: Answers, law: Law, edit blame: [Int]) -> Int? {
+  claim counts.is_count_of(answers, law, result)
+
   match law.shape {
     :single => count_singles(answers, law, edit blame)
     :pair => count_pairs(answers, law, edit blame)
@@ -34,8 +37,14 @@ pub fn rank(blame: [Int]) -> List<Suspect> {
 }
 
 fn count_singles(answers: Answers, law: Law, edit blame: [Int]) -> Int {
+  require law.shape == :single
+  claim result == tally(answers, law, none, [], answers.size)
+
   var count = 0
   for a in 0..answers.size {
+    invariant count == tally(answers, law, none, [], a)
+
+    proof counts.single_arrangements(answers, law, a)
     if not single_breaks(answers, law, a) { continue }
     count += 1
     blame[a] += 1
@@ -45,9 +54,17 @@ fn count_singles(answers: Answers, law: Law, edit blame: [Int]) -> Int {
 }
 
 fn count_pairs(answers: Answers, law: Law, edit blame: [Int]) -> Int {
+  require law.shape == :pair
+  claim result == tally(answers, law, none, [], answers.size)
+
   var count = 0
   for a in 0..answers.size {
+    invariant count == tally(answers, law, none, [], a)
+
     for b in 0..a {
+      invariant count == tally(answers, law, none, [], a) + tally(answers, law, none, [a], b)
+
+      proof counts.pair_arrangements(answers, law, a, b)
       if not (pair_breaks(answers, law, a, b) or pair_breaks(answers, law, b, a)) { continue }
       count += 1
       for position in [a, b] { blame[position] += 1 }
@@ -58,10 +75,22 @@ fn count_pairs(answers: Answers, law: Law, edit blame: [Int]) -> Int {
 }
 
 fn count_triples(answers: Answers, law: Law, edit blame: [Int]) -> Int {
+  require law.shape == :triple
+  claim result == tally(answers, law, none, [], answers.size)
+
   var count = 0
   for a in 0..answers.size {
+    invariant count == tally(answers, law, none, [], a)
+
     for b in 0..a {
+      invariant count == tally(answers, law, none, [], a) + tally(answers, law, none, [a], b)
+
       for c in 0..b {
+        invariant count
+          == tally(answers, law, none, [], a)
+            + tally(answers, law, none, [a], b)
+            + tally(answers, law, none, [a, b], c)
+
         if not some_arrangement_breaks(answers, law, a, b, c) { continue }
         count += 1
         for position in [a, b, c] { blame[position] += 1 }
@@ -73,6 +102,10 @@ fn count_triples(answers: Answers, law: Law, edit blame: [Int]) -> Int {
 }
 
 fn some_arrangement_breaks(answers: Answers, law: Law, a: Size, b: Size, c: Size) -> Bool {
+  proved require law.shape == :triple and c < b < a < answers.size
+  claim result == counts.is_violation(answers, law, [a, b, c])
+
+  proof counts.triple_arrangements(answers, law, a, b, c)
   triple_breaks(answers, law, a, b, c)
     or triple_breaks(answers, law, a, c, b)
     or triple_breaks(answers, law, b, a, c)

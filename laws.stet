@@ -50,6 +50,7 @@ pub fn check<T>(
   claim search.are_findings_of(given, result.findings)
   claim every finding in result.findings { violations.are_different(finding.positions) }
   claim search.have_evidence(given, result.findings)
+  claim search.are_counted(given, result.findings)
   claim result.order == textbook.kind_of(given)
   claim kinds.is_limiting_pair(given, result.order, result.limiting_pair)
 

@@ -1,6 +1,7 @@
 // Tries each law in turn, and gathers what's known about those that are broken.
 import ./answers { Answers }
 import ./blame
+import ./counts
 import ./definitions { Law }
 import ./evidence { Call }
 import ./textbook
@@ -21,6 +22,7 @@ pub data Finding {
 pub fn find_all(answers: Answers, edit blame_by_sample: [Int]) -> List<Finding> {
   claim are_findings_of(answers, result)
   claim have_evidence(answers, result)
+  claim are_counted(answers, result)
 
   var findings = List<Finding>()
   for done, law in Law.all {
@@ -46,6 +48,12 @@ pub spec fn are_findings_of(answers: Answers, findings: [Finding]) -> Bool {
 pub spec fn have_evidence(answers: Answers, findings: [Finding]) -> Bool {
   every finding in findings {
     evidence.are_evidence(answers, finding.law, finding.positions, finding.calls)
+  }
+}
+
+pub spec fn are_counted(answers: Answers, findings: [Finding]) -> Bool {
+  every finding in findings {
+    counts.is_count_of(answers, finding.law, finding.violation_count)
   }
 }
 
