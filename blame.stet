@@ -2,6 +2,8 @@
 //
 // A violation is a law and a set of samples that breaks it. The set counts once, however many of
 // its arrangements break the law, so the counts don't depend on how the samples are listed.
+part proofs/blame
+
 import ./answers { Answers }
 import ./counts { tally }
 import ./definitions { Law }
@@ -10,39 +12,99 @@ import ./violations { pair_breaks, single_breaks, triple_breaks }
 // A sample, and the number of violations that it's in.
 pub data Suspect { position: Size, violations: Int }
 
+// The suspects are just the samples that are in violations, each with the number that it's in.
+pub spec fn are_suspects_of(answers: Answers, suspects: [Suspect]) -> Bool {
+  (every suspect in suspects {
+    suspect.position < answers.size
+      and suspect.violations == counts.blame_of(answers, suspect.position) > 0
+  })
+    and every position in 0..answers.size {
+      if counts.blame_of(answers, position) > 0 {
+        suspects.any(suspect => suspect.position == position)
+      }
+    }
+}
+
+// Those in more violations come first, and those in as many are in the samples' order.
+pub spec fn are_ranked(suspects: [Suspect]) -> Bool {
+  every j, later in suspects {
+    every earlier in suspects[..j] {
+      earlier.violations > later.violations
+        or (earlier.violations == later.violations and earlier.position < later.position)
+    }
+  }
+}
+
 // Returns the number of violations of the law, and adds one to the blame of each sample in each.
 //
 // Cycles aren't counted. There can be exponentially many, and a shortest one always holds a
 // violation of another law, which is counted.
 pub fn count_violations(answers: Answers, law: Law, edit blame: [Int]) -> Int? {
+  proved require blame.size == answers.size
   claim counts.is_count_of(answers, law, result)
+  claim every position in 0..answers.size {
+    blame[position] == (old blame)[position] + tally(answers, law, position, [], answers.size)
+  }
 
   match law.shape {
     :single => count_singles(answers, law, edit blame)
     :pair => count_pairs(answers, law, edit blame)
     :triple => count_triples(answers, law, edit blame)
-    :cycle => none
+    :cycle => {
+      prove every position in 0..answers.size {
+        tally(answers, law, position, [], answers.size) == 0
+      }
+
+      none
+    }
   }
 }
 
 // Returns the samples that have any blame, the most blamed first, and then the earliest.
 pub fn rank(blame: [Int]) -> List<Suspect> {
+  claim every suspect in result {
+    suspect.position < blame.size and suspect.violations == blame[suspect.position] > 0
+  }
+
+  claim every position in 0..blame.size {
+    if blame[position] > 0 { result.any(suspect => suspect.position == position) }
+  }
+
+  claim are_ranked(result)
+
   var suspects = List<Suspect>()
   for position, violations in blame {
+    invariant every suspect in suspects { suspect.position < position }
+    invariant every j, later in suspects {
+      every earlier in suspects[..j] { earlier.position < later.position }
+    }
+
     if violations > 0 { suspects.push(Suspect { position, violations }) }
   }
 
+  spec unsorted = suspects
   suspects.sort_with((a, b) => a.violations > b.violations)
+  prove every j in 0..suspects.size {
+    every i in 0..j {
+      if suspects[i].violations == suspects[j].violations {
+        suspects[i].position < suspects[j].position
+      }
+    }
+  } by {
+    tied_items_kept_order(suspects, unsorted, i, j, (a, b) => a.violations > b.violations)
+  }
+
   suspects
 }
 
 fn count_singles(answers: Answers, law: Law, edit blame: [Int]) -> Int {
   require law.shape == :single
-  claim result == tally(answers, law, none, [], answers.size)
+  proved require blame.size == answers.size
+  claim has_counted(answers, law, answers.size, 0, result, old blame, blame)
 
   var count = 0
   for a in 0..answers.size {
-    invariant count == tally(answers, law, none, [], a)
+    invariant has_counted(answers, law, a, 0, count, old blame, blame)
 
     proof counts.single_arrangements(answers, law, a)
     if not single_breaks(answers, law, a) { continue }
@@ -55,14 +117,15 @@ fn count_singles(answers: Answers, law: Law, edit blame: [Int]) -> Int {
 
 fn count_pairs(answers: Answers, law: Law, edit blame: [Int]) -> Int {
   require law.shape == :pair
-  claim result == tally(answers, law, none, [], answers.size)
+  proved require blame.size == answers.size
+  claim has_counted(answers, law, answers.size, 0, result, old blame, blame)
 
   var count = 0
   for a in 0..answers.size {
-    invariant count == tally(answers, law, none, [], a)
+    invariant has_counted(answers, law, a, 0, count, old blame, blame)
 
     for b in 0..a {
-      invariant count == tally(answers, law, none, [], a) + tally(answers, law, none, [a], b)
+      invariant has_counted(answers, law, a, b, count, old blame, blame)
 
       proof counts.pair_arrangements(answers, law, a, b)
       if not (pair_breaks(answers, law, a, b) or pair_breaks(answers, law, b, a)) { continue }
@@ -76,26 +139,41 @@ fn count_pairs(answers: Answers, law: Law, edit blame: [Int]) -> Int {
 
 fn count_triples(answers: Answers, law: Law, edit blame: [Int]) -> Int {
   require law.shape == :triple
-  claim result == tally(answers, law, none, [], answers.size)
+  proved require blame.size == answers.size
+  claim has_counted(answers, law, answers.size, 0, result, old blame, blame)
 
   var count = 0
   for a in 0..answers.size {
-    invariant count == tally(answers, law, none, [], a)
+    invariant has_counted(answers, law, a, 0, count, old blame, blame)
 
     for b in 0..a {
-      invariant count == tally(answers, law, none, [], a) + tally(answers, law, none, [a], b)
+      invariant has_counted(answers, law, a, b, count, old blame, blame)
 
-      for c in 0..b {
-        invariant count
-          == tally(answers, law, none, [], a)
-            + tally(answers, law, none, [a], b)
-            + tally(answers, law, none, [a, b], c)
-
-        if not some_arrangement_breaks(answers, law, a, b, c) { continue }
-        count += 1
-        for position in [a, b, c] { blame[position] += 1 }
-      }
+      count += count_thirds(answers, law, a, b, edit blame)
     }
+  }
+
+  count
+}
+
+// Counts the violations that are made of these two samples and an earlier one.
+fn count_thirds(answers: Answers, law: Law, a: Size, b: Size, edit blame: [Int]) -> Int {
+  proved require law.shape == :triple and b < a < answers.size and blame.size == answers.size
+  claim result == tally(answers, law, none, [a, b], b)
+  claim every position in 0..answers.size {
+    blame[position] == (old blame)[position] + tally(answers, law, position, [a, b], b)
+  }
+
+  var count = 0
+  for c in 0..b {
+    invariant count == tally(answers, law, none, [a, b], c)
+    invariant every position in 0..answers.size {
+      blame[position] == (old blame)[position] + tally(answers, law, position, [a, b], c)
+    }
+
+    if not some_arrangement_breaks(answers, law, a, b, c) { continue }
+    count += 1
+    for position in [a, b, c] { blame[position] += 1 }
   }
 
   count

@@ -47,3 +47,8 @@ pub spec fn is_count_of(answers: Answers, law: Law, count: Int?) -> Bool {
     count is some(number) and number == tally(answers, law, none, [], answers.size)
   }
 }
+
+// The number of violations that the sample is in, of all the laws.
+pub spec fn blame_of(answers: Answers, position: Int) -> Int {
+  Law.all.sum(law => tally(answers, law, position, [], answers.size))
+}

@@ -51,6 +51,7 @@ pub fn check<T>(
   claim every finding in result.findings { violations.are_different(finding.positions) }
   claim search.have_evidence(given, result.findings)
   claim search.are_counted(given, result.findings)
+  claim blame.are_suspects_of(given, result.suspects) and blame.are_ranked(result.suspects)
   claim result.order == textbook.kind_of(given)
   claim kinds.is_limiting_pair(given, result.order, result.limiting_pair)
 

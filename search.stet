@@ -20,15 +20,34 @@ pub data Finding {
 
 // Returns a finding for each broken law, and adds its violations to the samples' blame.
 pub fn find_all(answers: Answers, edit blame_by_sample: [Int]) -> List<Finding> {
+  proved require blame_by_sample.size == answers.size
   claim are_findings_of(answers, result)
   claim have_evidence(answers, result)
   claim are_counted(answers, result)
+  claim every position in 0..answers.size {
+    blame_by_sample[position]
+      == (old blame_by_sample)[position] + counts.blame_of(answers, position)
+  }
 
   var findings = List<Finding>()
   for done, law in Law.all {
     invariant every i in 0..done { is_covered(answers, findings, Law.all[i]) }
+    invariant every position in 0..answers.size {
+      blame_by_sample[position]
+        == (old blame_by_sample)[position]
+          + Law.all[..done].sum(each => counts.tally(answers, each, position, [], answers.size))
+    }
 
-    positions = violations.counterexample(answers, law) else continue
+    positions = violations.counterexample(answers, law) else {
+      prove every position in 0..answers.size {
+        counts.tally(answers, law, position, [], answers.size) == 0
+      } by {
+        counts.kept_law_counts_nothing(answers, law, position, [], answers.size)
+      }
+
+      continue
+    }
+
     calls = evidence.calls_for(answers, law, positions)
     violation_count = blame.count_violations(answers, law, edit blame_by_sample)
     findings.push(Finding { law, positions, calls, violation_count })

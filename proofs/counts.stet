@@ -61,3 +61,20 @@ pub proof fn triple_arrangements(answers: Answers, law: Law, a: Size, b: Size, c
   prove is_arrangement_of([a, b, c], [b, a, c]) and is_arrangement_of([a, b, c], [b, c, a])
   prove is_arrangement_of([a, b, c], [c, a, b]) and is_arrangement_of([a, b, c], [c, b, a])
 }
+
+pub proof fn kept_law_counts_nothing(
+  answers: Answers,
+  law: Law,
+  member: Int?,
+  set: [Int],
+  end: Int,
+) {
+  require is_kept(answers, law)
+  decreases end
+  claim tally(answers, law, member, set, end) == 0
+
+  if end > 0 {
+    kept_law_counts_nothing(answers, law, member, set, end - 1)
+    kept_law_counts_nothing(answers, law, member, set + [end - 1], end - 1)
+  }
+}
