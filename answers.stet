@@ -40,3 +40,19 @@ pub fn Answers.compare(self, a: Size, b: Size) -> Ordering { @comparisons[a][b] 
 pub fn Answers.is_less(self, a: Size, b: Size) -> Bool { @compare(a, b) == :less }
 pub fn Answers.is_tied(self, a: Size, b: Size) -> Bool { @compare(a, b) == :tied }
 pub fn Answers.hash(self, a: Size) -> u64 { @hashes[a] }
+
+// A table holds nothing but its answers.
+pub proof fn same_answers_make_one_table(first: Answers, second: Answers) {
+  require first.size == second.size
+  require every a in 0..first.size {
+    first.hash(a) == second.hash(a) and every b in 0..first.size {
+      first.equal(a, b) == second.equal(a, b) and first.compare(a, b) == second.compare(a, b)
+    }
+  }
+
+  claim identical(first, second)
+
+  prove every a in 0..first.size { first.equalities[a] == second.equalities[a] }
+  prove every a in 0..first.size { first.comparisons[a] == second.comparisons[a] }
+  prove first.hashes == second.hashes
+}

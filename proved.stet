@@ -1,10 +1,14 @@
 // A claim about a function that takes closures is proved only for the closures that the package
 // passes it. These look their answers up in arbitrary tables, so they stand for any functions.
-import ./answers { Answers }
+import ./answers { Answers, same_answers_make_one_table }
+import ./blame
+import ./counts
 import ./cycles
 import ./evidence
+import ./kinds
 import ./laws { Call, Law, OrderKind, Ordering, Report }
 import ./search
+import ./shuffling
 import ./textbook
 import ./violations
 
@@ -27,6 +31,25 @@ fn Functions.tabulate(self, samples: [Int]) -> Answers {
 }
 
 fn Functions.check(self, samples: [Int]) -> Report<Int> {
+  spec answers = @tabulate(samples)
+
+  // These repeat the claims of `laws.check`, for a table that the proofs below can name.
+  claim is_table_of(answers, self, samples) and result.samples == samples
+  claim search.are_findings_of(answers, result.findings)
+  claim search.have_evidence(answers, result.findings)
+  claim search.are_counted(answers, result.findings)
+  claim blame.are_suspects_of(answers, result.suspects)
+  claim result.order == textbook.kind_of(answers)
+  claim kinds.is_limiting_pair(answers, result.order, result.limiting_pair)
+  claim result.findings.is_empty() == (textbook.is_order(answers) and textbook.is_hashable(answers))
+
+  prove is_table_of(answers, self, samples)
+  prove every given: Answers {
+    if is_table_of(given, self, samples) { identical(given, answers) }
+  } by {
+    same_answers_make_one_table(given, answers)
+  }
+
   laws.check(samples, (a, b) => @equal(a, b), (a, b) => @compare(a, b), a => @hash(a))
 }
 
@@ -180,6 +203,60 @@ pub fn objections(functions: Functions, samples: [Int], weakest: OrderKind) -> T
   claim (result == "") == meets(functions, samples, weakest)
 
   functions.check(samples).objections(weakest)
+}
+
+spec fn blame_in(report: Report<Int>, position: Int) -> Int {
+  report.suspects.first_where(suspect => suspect.position == position)?.violations else 0
+}
+
+// Checks the same samples in two orders. `sources` says where each shuffled one came from.
+pub fn two_orders(
+  functions: Functions,
+  samples: [Int],
+  shuffled: [Int],
+  sources: [Int],
+) -> (Report<Int>, Report<Int>) {
+  proved require shuffling.are_all_positions(sources, samples.size)
+  proved require shuffled == sources.map(source => samples[source])
+
+  claim every position, source in sources {
+    blame_in(result.1, position) == blame_in(result.0, source)
+  }
+
+  claim every first in result.0.findings {
+    every second in result.1.findings {
+      if first.law == second.law { first.violation_count == second.violation_count }
+    }
+  }
+
+  report = functions.check(samples)
+  shuffled_report = functions.check(shuffled)
+  spec answers = functions.tabulate(samples)
+  spec shuffled_answers = functions.tabulate(shuffled)
+  prove is_table_of(answers, functions, samples)
+  prove is_table_of(shuffled_answers, functions, shuffled)
+  prove shuffling.is_shuffle(answers, shuffled_answers, sources)
+  prove blame.are_suspects_of(answers, report.suspects)
+  prove blame.are_suspects_of(shuffled_answers, shuffled_report.suspects)
+  prove search.are_counted(answers, report.findings)
+  prove search.are_counted(shuffled_answers, shuffled_report.findings)
+  prove every position, source in sources {
+    blame_in(shuffled_report, position) == blame_in(report, source)
+  } by {
+    shuffling.blame_stays(answers, shuffled_answers, sources, position)
+    prove blame_in(report, source) == counts.blame_of(answers, source)
+    prove blame_in(shuffled_report, position) == counts.blame_of(shuffled_answers, position)
+  }
+
+  prove every first in report.findings {
+    every second in shuffled_report.findings {
+      if first.law == second.law { first.violation_count == second.violation_count }
+    }
+  } by {
+    shuffling.counts_stay(answers, shuffled_answers, sources, first.law)
+  }
+
+  (report, shuffled_report)
 }
 
 spec fn is_table_of(answers: Answers, functions: Functions, samples: [Int]) -> Bool {

@@ -1,0 +1,248 @@
+// Proves that the counts don't depend on the order in which the samples are listed.
+import ./answers { Answers }
+import ./counts { includes, is_violation, tally }
+import ./definitions { Law }
+
+// The list has each position once, in any order.
+pub spec fn are_all_positions(sources: [Int], size: Int) -> Bool {
+  sources.size == size
+    and sources.all_distinct(source => source)
+    and (every source in sources { 0 <= source < size })
+    and every position in 0..size { sources.has(position) }
+}
+
+// The second table is about the same samples, and `sources` says where each was in the first.
+pub spec fn is_shuffle(answers: Answers, shuffled: Answers, sources: [Int]) -> Bool {
+  shuffled.size == answers.size
+    and are_all_positions(sources, answers.size)
+    and every a in 0..answers.size {
+      shuffled.hash(a) == answers.hash(sources[a]) and every b in 0..answers.size {
+        shuffled.equal(a, b) == answers.equal(sources[a], sources[b])
+          and shuffled.compare(a, b) == answers.compare(sources[a], sources[b])
+      }
+    }
+}
+
+pub proof fn counts_stay(answers: Answers, shuffled: Answers, sources: [Int], law: Law) {
+  require is_shuffle(answers, shuffled, sources)
+  claim tally(shuffled, law, none, [], answers.size) == tally(answers, law, none, [], answers.size)
+
+  tally_stays(answers, shuffled, sources, law, none)
+}
+
+pub proof fn blame_stays(answers: Answers, shuffled: Answers, sources: [Int], position: Size) {
+  require is_shuffle(answers, shuffled, sources), position < answers.size
+  claim counts.blame_of(shuffled, position) == counts.blame_of(answers, sources[position])
+
+  prove every law in Law.all {
+    tally(shuffled, law, position, [], shuffled.size)
+      == tally(answers, law, sources[position], [], answers.size)
+  } by {
+    tally_stays(answers, shuffled, sources, law, position)
+  }
+}
+
+// Counting in the shuffled table is counting in the first one, with its samples taken in another
+// order, and that order doesn't matter.
+proof fn tally_stays(answers: Answers, shuffled: Answers, sources: [Int], law: Law, member: Int?) {
+  require is_shuffle(answers, shuffled, sources)
+  require if member is some(position) { 0 <= position < answers.size }
+  claim tally(shuffled, law, member, [], answers.size)
+    == tally(answers, law, source_of(sources, member), [], answers.size)
+
+  source = source_of(sources, member)
+  tally_by_sources(answers, shuffled, sources, law, member, [], [], answers.size)
+  prove sources[..answers.size] == sources
+  prove every x in 0..answers.size { range_list(0, answers.size).has(x) } by {
+    prove range_list(0, answers.size)[x] == x
+  }
+
+  any_order_will_do(answers, law, source, [], sources, range_list(0, answers.size))
+  tally_in_order(answers, law, source, [], answers.size)
+}
+
+spec fn source_of(sources: [Int], member: Int?) -> Int? {
+  if member is some(position) { sources.get(position) } else { none }
+}
+
+// This is `tally`, for samples that are taken in any order.
+spec fn tally_among(answers: Answers, law: Law, member: Int?, chosen: [Int], rest: [Int]) -> Int {
+  decreases rest.size
+
+  if rest.size == 0 {
+    return Int(is_violation(answers, law, chosen) and includes(chosen, member))
+  }
+
+  tally_among(answers, law, member, chosen, rest[..rest.size - 1])
+    + tally_among(answers, law, member, chosen + [rest[rest.size - 1]], rest[..rest.size - 1])
+}
+
+proof fn tally_in_order(answers: Answers, law: Law, member: Int?, chosen: [Int], end: Size) {
+  decreases end
+  claim tally(answers, law, member, chosen, end)
+    == tally_among(answers, law, member, chosen, range_list(0, end))
+
+  if end > 0 {
+    prove range_list(0, end)[..end - 1] == range_list(0, end - 1)
+    tally_in_order(answers, law, member, chosen, end - 1)
+    tally_in_order(answers, law, member, chosen + [end - 1], end - 1)
+  }
+}
+
+proof fn tally_by_sources(
+  answers: Answers,
+  shuffled: Answers,
+  sources: [Int],
+  law: Law,
+  member: Int?,
+  chosen: [Int],
+  moved: [Int],
+  end: Size,
+) {
+  require is_shuffle(answers, shuffled, sources), end <= answers.size
+  require if member is some(position) { 0 <= position < answers.size }
+  require are_moved(sources, chosen, moved), every position in chosen { end <= position }
+  decreases end
+  claim tally(shuffled, law, member, chosen, end)
+    == tally_among(answers, law, source_of(sources, member), moved, sources[..end])
+
+  if end == 0 {
+    violation_stays(answers, shuffled, sources, law, chosen, moved)
+    prove includes(chosen, member) == includes(moved, source_of(sources, member))
+  } else {
+    last = end - 1
+    prove sources[..end][..last] == sources[..last]
+    tally_by_sources(answers, shuffled, sources, law, member, chosen, moved, last)
+    tally_by_sources(
+      answers,
+      shuffled,
+      sources,
+      law,
+      member,
+      chosen + [last],
+      moved + [sources[last]],
+      last,
+    )
+  }
+}
+
+spec fn are_moved(sources: [Int], chosen: [Int], moved: [Int]) -> Bool {
+  moved.size == chosen.size
+    and chosen.all_distinct(position => position)
+    and every i, position in chosen {
+      0 <= position < sources.size and moved[i] == sources[position]
+    }
+}
+
+proof fn violation_stays(
+  answers: Answers,
+  shuffled: Answers,
+  sources: [Int],
+  law: Law,
+  chosen: [Int],
+  moved: [Int],
+) {
+  require is_shuffle(answers, shuffled, sources), are_moved(sources, chosen, moved)
+  claim is_violation(shuffled, law, chosen) == is_violation(answers, law, moved)
+
+  counts.only_one_size_counts(shuffled, law, chosen)
+  counts.only_one_size_counts(answers, law, moved)
+  if law.shape == :single and chosen is [a] {
+    prove chosen == [a] and moved == [sources[a]]
+    counts.single_arrangements(shuffled, law, a)
+    counts.single_arrangements(answers, law, sources[a])
+  } else if law.shape == :pair and chosen is [a, b] {
+    prove chosen == [a, b] and moved == [sources[a], sources[b]]
+    counts.pair_arrangements(shuffled, law, a, b)
+    counts.pair_arrangements(answers, law, sources[a], sources[b])
+  } else if law.shape == :triple and chosen is [a, b, c] {
+    prove chosen == [a, b, c] and moved == [sources[a], sources[b], sources[c]]
+    counts.triple_arrangements(shuffled, law, a, b, c)
+    counts.triple_arrangements(answers, law, sources[a], sources[b], sources[c])
+  }
+}
+
+spec fn are_same_set(a: [Int], b: [Int]) -> Bool {
+  a.size == b.size and (every x in a { b.has(x) }) and every x in b { a.has(x) }
+}
+
+proof fn any_order_will_do(
+  answers: Answers,
+  law: Law,
+  member: Int?,
+  chosen: [Int],
+  rest: [Int],
+  other: [Int],
+) {
+  require are_same_set(rest, other), rest.all_distinct(x => x), other.all_distinct(x => x)
+  decreases rest.size
+  claim tally_among(answers, law, member, chosen, rest)
+    == tally_among(answers, law, member, chosen, other)
+
+  if rest.last() is some(last) and other.find(last) is some(at) {
+    any_sample_can_go_first(answers, law, member, chosen, other, at)
+    any_order_will_do(answers, law, member, chosen, rest[..rest.size - 1], other.without(at))
+    any_order_will_do(
+      answers,
+      law,
+      member,
+      chosen + [last],
+      rest[..rest.size - 1],
+      other.without(at),
+    )
+  }
+}
+
+proof fn any_sample_can_go_first(
+  answers: Answers,
+  law: Law,
+  member: Int?,
+  chosen: [Int],
+  rest: [Int],
+  at: Int,
+) {
+  require 0 <= at < rest.size
+  decreases rest.size
+  claim tally_among(answers, law, member, chosen, rest)
+    == tally_among(answers, law, member, chosen, rest.without(at))
+      + tally_among(answers, law, member, chosen + [rest[at]], rest.without(at))
+
+  last = rest[rest.size - 1]
+  others = rest[..rest.size - 1]
+  if at == others.size {
+    prove rest.without(at) == others
+  } else {
+    prove rest.without(at)[..others.size - 1] == others.without(at)
+    any_sample_can_go_first(answers, law, member, chosen, others, at)
+    any_sample_can_go_first(answers, law, member, chosen + [last], others, at)
+    chosen_is_a_set(
+      answers,
+      law,
+      member,
+      chosen + [last] + [rest[at]],
+      chosen + [rest[at]] + [last],
+      others.without(at),
+    )
+  }
+}
+
+proof fn chosen_is_a_set(
+  answers: Answers,
+  law: Law,
+  member: Int?,
+  chosen: [Int],
+  other: [Int],
+  rest: [Int],
+) {
+  require are_same_set(chosen, other)
+  decreases rest.size
+  claim tally_among(answers, law, member, chosen, rest)
+    == tally_among(answers, law, member, other, rest)
+
+  if rest.last() is some(last) {
+    chosen_is_a_set(answers, law, member, chosen, other, rest[..rest.size - 1])
+    chosen_is_a_set(answers, law, member, chosen + [last], other + [last], rest[..rest.size - 1])
+  } else {
+    prove is_violation(answers, law, chosen) == is_violation(answers, law, other)
+  }
+}
