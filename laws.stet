@@ -8,7 +8,6 @@ import ./blame
 import ./definitions
 import ./evidence
 import ./kinds
-import ./naming
 import ./ordering
 import ./search
 import ./textbook
@@ -88,7 +87,7 @@ pub fn Report.values<T: Copy>(self, finding: Finding) -> List<T> {
 pub fn Report.describe(self, show: fn(T) -> Text) -> Text {
   claim not result.is_empty()
 
-  wording.describe(self, value => naming.legible(show(value)))
+  wording.describe(self, show)
 }
 
 pub Report<T: Shown> is Shown {

@@ -42,22 +42,77 @@ fn escaped(char: Char) -> Text {
   }
 }
 
-// Returns a different name for each of the samples that are mentioned together, by position. It's
-// the sample's text, with its position in front if it would otherwise be written like another.
-pub fn distinct_names(positions: [Size], text_at: fn(Size) -> Text) -> Map<Size, Text> {
-  var names = Map<Size, Text>(), uses = Map<Text, Int>()
-  for position in Set.of(positions) {
-    text = text_at(position)
-    uses.increment(text)
-    names[position] = text
+// What the report calls each of the samples that it mentions together.
+pub type Names { by_position: Map<Size, Text> }
+  claim are_told_apart(@by_position)
+  claim every _, name in @by_position { is_legible(name) }
+
+spec fn are_told_apart(names: Map<Size, Text>) -> Bool {
+  every a, first in names {
+    every b, second in names { a == b or first != second }
   }
+}
+
+// Calls `text_at` once for each of these samples.
+pub fn Names.new(positions: [Size], text_at: fn(Size) -> Text) -> Names {
+  var texts = Map<Size, Text>()
+  for position in Set.of(positions) {
+    invariant every _, text in texts { is_legible(text) }
+
+    texts[position] = legible(text_at(position))
+  }
+
+  Names { by_position: distinct_names(texts) }
+}
+
+pub spec fn Names.has(self, position: Size) -> Bool { @by_position.has(position) }
+
+pub fn Names.of(self, position: Size) -> Str {
+  claim is_legible(result)
+
+  @by_position[position]
+}
+
+pub proof fn never_written_alike(names: Names, a: Size, b: Size) {
+  require names.has(a), names.has(b), a != b
+  claim names.of(a) != names.of(b)
+}
+
+// Returns a different name for each sample. It's the sample's text, with its position in front if
+// it would otherwise be written like another.
+fn distinct_names(texts: Map<Size, Text>) -> Map<Size, Text> {
+  proved require every _, text in texts { is_legible(text) }
+  claim are_told_apart(result)
+  claim are_names_for(texts, result)
+  claim every _, name in result { is_legible(name) }
 
   // A new name such as "#1 0" may be another sample's own text, and then that needs its position
   // too. Such a text is longer than the one that was renamed, so the shortest go first.
-  for position in names.keys().sorted_by(position => names[position].size) {
-    if uses[names[position]] == 1 { continue }
-    names[position] = "#{position} {names[position]}"
+  order = texts.keys().sorted_by(position => texts[position].size)
+  prove is_shortest_first(texts, order)
+
+  var uses = Map<Text, Int>()
+  for done, position in order {
+    invariant has_counted_texts(texts, order, done, uses)
+
+    uses.increment(texts[position])
+  }
+
+  var names = copy texts
+  for done, position in order {
+    invariant are_names_for(texts, names)
+    invariant are_waiting(texts, names, order, done, uses)
+    invariant are_settled(texts, names, order, done)
+
+    if uses[texts[position]] == 1 { continue }
+    names[position] = "#{position} {texts[position]}"
     uses.increment(names[position])
+  }
+
+  prove every a, first in names {
+    every b, second in names { a == b or first != second }
+  } by {
+    positions_tell_apart(a, texts[a], b, texts[b])
   }
 
   names

@@ -1,7 +1,7 @@
 // Puts a report into words.
 import ./evidence { Call }
 import ./laws { Finding, Report }
-import ./naming
+import ./naming { Names }
 
 // The text stays short, and the report's `suspects` has the rest.
 const max_suspects_shown = 5
@@ -12,7 +12,7 @@ pub fn describe<T>(report: Report<T>, show: fn(T) -> Text) -> Text {
   var paragraphs: List<Text> = [summary(report, show)]
   for finding in report.findings {
     var lines: List<Text> = [heading(finding), "  At {position_list(finding.positions)}:"]
-    names = naming.distinct_names(finding.positions, position => show(report.samples[position]))
+    names = Names.new(finding.positions, position => show(report.samples[position]))
     for call in finding.calls { lines.push("    {call_line(call, names)}") }
     paragraphs.push(lines.join("\n"))
   }
@@ -29,8 +29,8 @@ fn summary<T>(report: Report<T>, show: fn(T) -> Text) -> Text {
   verdict = "Checked {checked} and found {broken}. The order is {report.order.name}"
   (a, b) = report.limiting_pair else return "{verdict}."
   reason = if report.order == :weak { "tie without being equal" } else { "are unordered" }
-  names = naming.distinct_names([a, b], position => show(report.samples[position]))
-  "{verdict}, since {names[a]} and {names[b]} {reason}."
+  names = Names.new([a, b], position => show(report.samples[position]))
+  "{verdict}, since {names.of(a)} and {names.of(b)} {reason}."
 }
 
 fn heading(finding: Finding) -> Text {
@@ -44,18 +44,18 @@ fn heading(finding: Finding) -> Text {
 
 fn position_list(positions: [Size]) -> Text { positions.map(position => "#{position}").join(", ") }
 
-fn call_line(call: Call, names: Map<Size, Text>) -> Text {
+fn call_line(call: Call, names: Names) -> Text {
   match call {
-    :equal(a, b, answer) => "equal({names[a]}, {names[b]}) is {answer}"
-    :compare(a, b, answer) => "compare({names[a]}, {names[b]}) is {answer.name}"
-    :hash(a, answer) => "hash({names[a]}) is {answer}"
+    :equal(a, b, answer) => "equal({names.of(a)}, {names.of(b)}) is {answer}"
+    :compare(a, b, answer) => "compare({names.of(a)}, {names.of(b)}) is {answer.name}"
+    :hash(a, answer) => "hash({names.of(a)}) is {answer}"
   }
 }
 
 fn suspect_list<T>(report: Report<T>, show: fn(T) -> Text) -> Text {
   var lines: List<Text> = ["In the most violations:"]
   for suspect in report.suspects.first_items(max_suspects_shown) {
-    value = show(report.samples[suspect.position])
+    value = naming.legible(show(report.samples[suspect.position]))
     lines.push("  #{suspect.position} {value} is in {suspect.violations.with_commas()}")
   }
 

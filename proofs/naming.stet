@@ -8,3 +8,75 @@ pub proof fn joined_on_one_line(pieces: [Text], separator: Str) {
 
   if pieces.size > 1 { joined_on_one_line(pieces[..pieces.size - 1], separator) }
 }
+
+spec fn with_position(position: Int, text: [u8]) -> [u8] {
+  "#" + signed_decimal(position) + " " + text
+}
+
+// Each sample is called by its own text, with or without its own position.
+spec fn are_names_for(texts: Map<Size, Text>, names: Map<Size, Text>) -> Bool {
+  (every position, _ in names { texts.has(position) }) and every position, text in texts {
+    names.get(position) is some(name) and (name == text or name == with_position(position, text))
+  }
+}
+
+spec fn is_shortest_first(texts: Map<Size, Text>, order: [Size]) -> Bool {
+  (every position in order { texts.has(position) })
+    and (every position, _ in texts { order.has(position) })
+    and every j in 0..order.size {
+      every i in 0..j {
+        order[i] != order[j] and texts[order[i]].size <= texts[order[j]].size
+      }
+    }
+}
+
+// A text that two of the samples so far have is counted more than once.
+spec fn has_counted_texts(
+  texts: Map<Size, Text>,
+  order: [Size],
+  done: Int,
+  uses: Map<Text, Int>,
+) -> Bool {
+  (every _, count in uses { count >= 1 }) and every i in 0..done {
+    uses.has(texts[order[i]]) and every j in 0..i {
+      if texts[order[i]] == texts[order[j]] { uses[texts[order[i]]] > 1 }
+    }
+  }
+}
+
+// A sample that's still to come has its own text, and `uses` shows if another is called that too.
+spec fn are_waiting(
+  texts: Map<Size, Text>,
+  names: Map<Size, Text>,
+  order: [Size],
+  done: Int,
+  uses: Map<Text, Int>,
+) -> Bool {
+  (every _, count in uses { count >= 1 }) and every i in done..order.size {
+    names[order[i]] == texts[order[i]] and uses.has(texts[order[i]]) and every j in 0..order.size {
+      if j != i and names[order[j]] == texts[order[i]] { uses[texts[order[i]]] > 1 }
+    }
+  }
+}
+
+// No other sample is called by the text of one that was left without its position.
+spec fn are_settled(
+  texts: Map<Size, Text>,
+  names: Map<Size, Text>,
+  order: [Size],
+  done: Int,
+) -> Bool {
+  every i in 0..done {
+    if names[order[i]] == texts[order[i]] {
+      every j in 0..order.size { j == i or names[order[j]] != names[order[i]] }
+    }
+  }
+}
+
+// A position has no space in it, so it ends at the name's first.
+proof fn positions_tell_apart(a: Size, first: [u8], b: Size, second: [u8]) {
+  claim a == b or with_position(a, first) != with_position(b, second)
+
+  distinct_ints_print_differently(a, b)
+  joined_parts_match("#" + signed_decimal(a), first, ' ', "#" + signed_decimal(b), second)
+}
