@@ -87,12 +87,16 @@ pub fn Report.values<T: Copy>(self, finding: Finding) -> List<T> {
 pub fn Report.describe(self, show: fn(T) -> Text) -> Text {
   claim not result.is_empty()
 
+  // No value breaks a line, whatever `show` returns.
+  claim wording.has_lines(result, wording.line_count(@findings, @suspects.size))
+
   wording.describe(self, show)
 }
 
 pub Report<T: Shown> is Shown {
   fn text(self) -> Text {
     claim not result.is_empty()
+    claim wording.has_lines(result, wording.line_count(@findings, @suspects.size))
 
     @describe(value => "{value}")
   }

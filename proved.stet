@@ -11,6 +11,7 @@ import ./search
 import ./shuffling
 import ./textbook
 import ./violations
+import ./wording
 
 pub data Functions {
   equalities: Set<(Int, Int)>,
@@ -257,6 +258,13 @@ pub fn two_orders(
   }
 
   (report, shuffled_report)
+}
+
+// The table of texts stands for any `show`.
+pub fn described(report: Report<Int>, texts: Map<Int, Text>) -> Text {
+  claim wording.has_lines(result, wording.line_count(report.findings, report.suspects.size))
+
+  report.describe(value => texts.get(value) else "")
 }
 
 spec fn is_table_of(answers: Answers, functions: Functions, samples: [Int]) -> Bool {

@@ -1,28 +1,52 @@
 // Puts a report into words.
+part proofs/wording
+
 import ./evidence { Call }
 import ./laws { Finding, Report }
-import ./naming { Names }
+import ./naming { Names, is_one_line }
 
 // The text stays short, and the report's `suspects` has the rest.
 const max_suspects_shown = 5
 
+// Line feeds cut the text into this many lines, and it has no other control characters.
+pub spec fn has_lines(text: [u8], count: Int) -> Bool {
+  text.count_of('\n') == count - 1
+    and every byte in text { byte == '\n' or (byte >= 32 and byte != 127) }
+}
+
+// How many lines a report has. No sample's text has a say in it.
+pub spec fn line_count(findings: [Finding], suspect_count: Int) -> Int {
+  1
+    + findings.sum(finding => 3 + finding.calls.size)
+    + if suspect_count == 0 { 0 } else { 2 + min(suspect_count, 6) }
+}
+
 pub fn describe<T>(report: Report<T>, show: fn(T) -> Text) -> Text {
   claim not result.is_empty()
+  claim has_lines(result, line_count(report.findings, report.suspects.size))
 
   var paragraphs: List<Text> = [summary(report, show)]
-  for finding in report.findings {
-    var lines: List<Text> = [heading(finding), "  At {position_list(finding.positions)}:"]
+  for done, finding in report.findings {
+    invariant paragraphs.size > 0 and not paragraphs[0].is_empty()
+    invariant has_lines(paragraphs.join("\n\n"), line_count(report.findings[..done], 0))
+
     names = Names.new(finding.positions, position => show(report.samples[position]))
-    for call in finding.calls { lines.push("    {call_line(call, names)}") }
-    paragraphs.push(lines.join("\n"))
+    paragraph = counterexample(finding, names)
+    proof one_more_paragraph(paragraphs, paragraph)
+    paragraphs.push(paragraph)
   }
 
-  if not report.suspects.is_empty() { paragraphs.push(suspect_list(report, show)) }
+  if not report.suspects.is_empty() {
+    paragraph = suspect_list(report, show)
+    proof one_more_paragraph(paragraphs, paragraph)
+    paragraphs.push(paragraph)
+  }
+
   paragraphs.join("\n\n")
 }
 
 fn summary<T>(report: Report<T>, show: fn(T) -> Text) -> Text {
-  claim not result.is_empty()
+  claim not result.is_empty() and is_one_line(result)
 
   checked = report.samples.size.with_noun("sample", "samples")
   broken = report.findings.size.with_noun("broken law", "broken laws")
@@ -33,7 +57,24 @@ fn summary<T>(report: Report<T>, show: fn(T) -> Text) -> Text {
   "{verdict}, since {names.of(a)} and {names.of(b)} {reason}."
 }
 
+// This is given no samples, so it can only write them by their names.
+fn counterexample(finding: Finding, names: Names) -> Text {
+  claim has_lines(result, 2 + finding.calls.size)
+
+  var lines: List<Text> = [heading(finding), "  At {position_list(finding.positions)}:"]
+  for call in finding.calls {
+    invariant every line in lines { is_one_line(line) }
+
+    lines.push("    {call_line(call, names)}")
+  }
+
+  proof joined_lines(lines)
+  lines.join("\n")
+}
+
 fn heading(finding: Finding) -> Text {
+  claim is_one_line(result)
+
   extent = match finding.violation_count {
     some(count) => count.with_noun("violation", "violations")
     none => "a shortest one has {finding.positions.size.with_noun("step", "steps")}"
@@ -42,9 +83,17 @@ fn heading(finding: Finding) -> Text {
   "{finding.law.statement} ({finding.law.name}, {extent})."
 }
 
-fn position_list(positions: [Size]) -> Text { positions.map(position => "#{position}").join(", ") }
+fn position_list(positions: [Size]) -> Text {
+  claim is_one_line(result)
+
+  labels = positions.map(position => "#{position}")
+  proof naming.joined_on_one_line(labels, ", ")
+  labels.join(", ")
+}
 
 fn call_line(call: Call, names: Names) -> Text {
+  claim is_one_line(result)
+
   match call {
     :equal(a, b, answer) => "equal({names.of(a)}, {names.of(b)}) is {answer}"
     :compare(a, b, answer) => "compare({names.of(a)}, {names.of(b)}) is {answer.name}"
@@ -53,8 +102,12 @@ fn call_line(call: Call, names: Names) -> Text {
 }
 
 fn suspect_list<T>(report: Report<T>, show: fn(T) -> Text) -> Text {
+  claim has_lines(result, 1 + min(report.suspects.size, 6))
+
   var lines: List<Text> = ["In the most violations:"]
   for suspect in report.suspects.first_items(max_suspects_shown) {
+    invariant every line in lines { is_one_line(line) }
+
     value = naming.legible(show(report.samples[suspect.position]))
     lines.push("  #{suspect.position} {value} is in {suspect.violations.with_commas()}")
   }
@@ -63,5 +116,6 @@ fn suspect_list<T>(report: Report<T>, show: fn(T) -> Text) -> Text {
     lines.push("  and {report.suspects.size - max_suspects_shown} more")
   }
 
+  proof joined_lines(lines)
   lines.join("\n")
 }

@@ -1,0 +1,18 @@
+// How lines add up as they're joined.
+part of wording
+
+proof fn joined_lines(lines: [Text]) {
+  require lines.size > 0, every line in lines { is_one_line(line) }
+  decreases lines.size
+  claim has_lines(lines.join("\n"), lines.size)
+
+  if lines.size > 1 { joined_lines(lines[..lines.size - 1]) }
+}
+
+// A paragraph adds its own lines, and a blank one.
+proof fn one_more_paragraph(paragraphs: [Text], paragraph: Text) {
+  require paragraphs.size > 0
+  claim (paragraphs + [paragraph]).join("\n\n") == paragraphs.join("\n\n") + "\n\n" + paragraph
+
+  prove (paragraphs + [paragraph])[..paragraphs.size] == paragraphs
+}
