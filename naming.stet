@@ -55,6 +55,8 @@ spec fn are_told_apart(names: Map<Size, Text>) -> Bool {
 
 // Calls `text_at` once for each of these samples.
 pub fn Names.new(positions: [Size], text_at: fn(Size) -> Text) -> Names {
+  claim every position in positions { result.has(position) }
+
   var texts = Map<Size, Text>()
   for position in Set.of(positions) {
     invariant every _, text in texts { is_legible(text) }
@@ -67,15 +69,17 @@ pub fn Names.new(positions: [Size], text_at: fn(Size) -> Text) -> Names {
 
 pub spec fn Names.has(self, position: Size) -> Bool { @by_position.has(position) }
 
+pub spec fn Names.name(self, position: Size) -> [u8] { @by_position.get(position) else "" }
+
 pub fn Names.of(self, position: Size) -> Str {
-  claim is_legible(result)
+  claim @has(position) and result == @name(position) and is_legible(result)
 
   @by_position[position]
 }
 
 pub proof fn never_written_alike(names: Names, a: Size, b: Size) {
   require names.has(a), names.has(b), a != b
-  claim names.of(a) != names.of(b)
+  claim names.name(a) != names.name(b)
 }
 
 // Returns a different name for each sample. It's the sample's text, with its position in front if

@@ -60,10 +60,16 @@ fn summary<T>(report: Report<T>, show: fn(T) -> Text) -> Text {
 // This is given no samples, so it can only write them by their names.
 fn counterexample(finding: Finding, names: Names) -> Text {
   claim has_lines(result, 2 + finding.calls.size)
+  claim result.bytes.parts('\n').size == 2 + finding.calls.size
+  claim every i, call in finding.calls {
+    result.bytes.parts('\n')[2 + i] == "    " + written(call, names)
+  }
 
   var lines: List<Text> = [heading(finding), "  At {position_list(finding.positions)}:"]
-  for call in finding.calls {
+  for done, call in finding.calls {
     invariant every line in lines { is_one_line(line) }
+    invariant lines.size == 2 + done
+    invariant every i in 0..done { lines[2 + i] == "    " + written(finding.calls[i], names) }
 
     lines.push("    {call_line(call, names)}")
   }
@@ -91,8 +97,20 @@ fn position_list(positions: [Size]) -> Text {
   labels.join(", ")
 }
 
+// A call is written with each argument by its own name, and then the answer.
+spec fn written(call: Call, names: Names) -> [u8] {
+  match call {
+    :equal(a, b, true) => "equal(" + names.name(a) + ", " + names.name(b) + ") is true"
+    :equal(a, b, false) => "equal(" + names.name(a) + ", " + names.name(b) + ") is false"
+    :compare(a, b, answer) =>
+      "compare(" + names.name(a) + ", " + names.name(b) + ") is " + answer.name
+    :hash(a, answer) => "hash(" + names.name(a) + ") is " + signed_decimal(answer)
+  }
+}
+
 fn call_line(call: Call, names: Names) -> Text {
   claim is_one_line(result)
+  claim result == written(call, names)
 
   match call {
     :equal(a, b, answer) => "equal({names.of(a)}, {names.of(b)}) is {answer}"

@@ -5,8 +5,10 @@ proof fn joined_lines(lines: [Text]) {
   require lines.size > 0, every line in lines { is_one_line(line) }
   decreases lines.size
   claim has_lines(lines.join("\n"), lines.size)
+  claim lines.join("\n").parts('\n') == lines
 
   if lines.size > 1 { joined_lines(lines[..lines.size - 1]) }
+  parts_join(lines[..lines.size - 1].join("\n"), '\n', lines[lines.size - 1])
 }
 
 // A paragraph adds its own lines, and a blank one.
