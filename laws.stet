@@ -48,6 +48,7 @@ pub fn check<T>(
   claim identical(result.samples, old samples)
   claim search.are_findings_of(given, result.findings)
   claim every finding in result.findings { violations.are_different(finding.positions) }
+  claim search.are_in_order(result.findings)
   claim search.have_evidence(given, result.findings)
   claim search.are_counted(given, result.findings)
   claim blame.are_suspects_of(given, result.suspects) and blame.are_ranked(result.suspects)
@@ -72,6 +73,9 @@ pub fn check<T>(
 
 // Returns what was found against this law, or none if the samples keep it.
 pub fn Report.finding(self, law: Law) -> Finding? {
+  claim (result is none) == @findings.all(finding => finding.law != law)
+  claim if result is some(found) { found.law == law and @findings.has(found) }
+
   @findings.first_where(finding => finding.law == law)
 }
 

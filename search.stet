@@ -22,6 +22,7 @@ pub data Finding {
 pub fn find_all(answers: Answers, edit blame_by_sample: [Int]) -> List<Finding> {
   proved require blame_by_sample.size == answers.size
   claim are_findings_of(answers, result)
+  claim are_in_order(result)
   claim have_evidence(answers, result)
   claim are_counted(answers, result)
   claim every position in 0..answers.size {
@@ -32,6 +33,7 @@ pub fn find_all(answers: Answers, edit blame_by_sample: [Int]) -> List<Finding> 
   var findings = List<Finding>()
   for done, law in Law.all {
     invariant every i in 0..done { is_covered(answers, findings, Law.all[i]) }
+    invariant are_in_order(findings) and every finding in findings { Int(finding.law) < done }
     invariant every position in 0..answers.size {
       blame_by_sample[position]
         == (old blame_by_sample)[position]
@@ -62,6 +64,11 @@ pub spec fn are_findings_of(answers: Answers, findings: [Finding]) -> Bool {
   (every finding in findings {
     violations.is_first_break(answers, finding.law, finding.positions)
   }) and every law: Law { is_covered(answers, findings, law) }
+}
+
+// No law is reported twice, and they're in the order of `Law.all`.
+pub spec fn are_in_order(findings: [Finding]) -> Bool {
+  every i in 1..findings.size { Int(findings[i - 1].law) < Int(findings[i].law) }
 }
 
 pub spec fn have_evidence(answers: Answers, findings: [Finding]) -> Bool {
