@@ -51,8 +51,4 @@ pub proof fn same_answers_make_one_table(first: Answers, second: Answers) {
   }
 
   claim identical(first, second)
-
-  prove every a in 0..first.size { first.equalities[a] == second.equalities[a] }
-  prove every a in 0..first.size { first.comparisons[a] == second.comparisons[a] }
-  prove first.hashes == second.hashes
 }

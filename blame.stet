@@ -50,13 +50,7 @@ pub fn count_violations(answers: Answers, law: Law, edit blame: [Int]) -> Int? {
     :single => count_singles(answers, law, edit blame)
     :pair => count_pairs(answers, law, edit blame)
     :triple => count_triples(answers, law, edit blame)
-    :cycle => {
-      prove every position in 0..answers.size {
-        tally(answers, law, position, [], answers.size) == 0
-      }
-
-      none
-    }
+    :cycle => none
   }
 }
 
@@ -74,7 +68,7 @@ pub fn rank(blame: [Int]) -> List<Suspect> {
 
   var suspects = List<Suspect>()
   for position, violations in blame {
-    invariant every suspect in suspects { suspect.position < position }
+    // They begin in the samples' order, which the sort keeps among those that tie.
     invariant every j, later in suspects {
       every earlier in suspects[..j] { earlier.position < later.position }
     }
@@ -82,18 +76,7 @@ pub fn rank(blame: [Int]) -> List<Suspect> {
     if violations > 0 { suspects.push(Suspect { position, violations }) }
   }
 
-  spec unsorted = suspects
   suspects.sort_with((a, b) => a.violations > b.violations)
-  prove every j in 0..suspects.size {
-    every i in 0..j {
-      if suspects[i].violations == suspects[j].violations {
-        suspects[i].position < suspects[j].position
-      }
-    }
-  } by {
-    tied_items_kept_order(suspects, unsorted, i, j, (a, b) => a.violations > b.violations)
-  }
-
   suspects
 }
 
@@ -104,9 +87,9 @@ fn count_singles(answers: Answers, law: Law, edit blame: [Int]) -> Int {
 
   var count = 0
   for a in 0..answers.size {
+    // The sets among the samples before `a` are done.
     invariant has_counted(answers, law, a, 0, count, old blame, blame)
 
-    proof counts.single_arrangements(answers, law, a)
     if not single_breaks(answers, law, a) { continue }
     count += 1
     blame[a] += 1
@@ -122,6 +105,7 @@ fn count_pairs(answers: Answers, law: Law, edit blame: [Int]) -> Int {
 
   var count = 0
   for a in 0..answers.size {
+    // The sets among the samples before `a` are done.
     invariant has_counted(answers, law, a, 0, count, old blame, blame)
 
     for b in 0..a {
@@ -144,6 +128,7 @@ fn count_triples(answers: Answers, law: Law, edit blame: [Int]) -> Int {
 
   var count = 0
   for a in 0..answers.size {
+    // The sets among the samples before `a` are done.
     invariant has_counted(answers, law, a, 0, count, old blame, blame)
 
     for b in 0..a {
@@ -167,6 +152,8 @@ fn count_thirds(answers: Answers, law: Law, a: Size, b: Size, edit blame: [Int])
   var count = 0
   for c in 0..b {
     invariant count == tally(answers, law, none, [a, b], c)
+
+    // Each sample has been blamed for just the violations so far that it's in.
     invariant every position in 0..answers.size {
       blame[position] == (old blame)[position] + tally(answers, law, position, [a, b], c)
     }

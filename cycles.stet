@@ -119,6 +119,7 @@ fn extend_chains(
     invariant if at < ends.size { are_before(chains, size + 1, chains[ends[at]] + [0]) }
 
     for next in 0..answers.size {
+      // The new chains are made in order.
       invariant are_before(chains, size + 1, chains[last] + [next])
 
       if chains[next].is_empty() and answers.is_less(last, next) {

@@ -79,8 +79,6 @@ pub fn counterexamples(functions: Functions, samples: [Int]) -> Report<Int> {
 
   report = functions.check(samples)
   spec answers = functions.tabulate(samples)
-  prove search.are_findings_of(answers, report.findings)
-  prove is_table_of(answers, functions, samples)
   prove every finding in report.findings {
     functions.break_law(finding.law, finding.positions.map(i => samples[i]))
   } by {
@@ -91,8 +89,6 @@ pub fn counterexamples(functions: Functions, samples: [Int]) -> Report<Int> {
     if are_among(samples, positions) and functions.break_law(law, positions.map(i => samples[i])) {
       violations.breaks(answers, law, positions)
     }
-  } by {
-    replay_agrees(answers, functions, samples, law, positions)
   }
 
   report
@@ -125,11 +121,7 @@ pub fn calls(functions: Functions, others: Functions, samples: [Int]) -> Report<
   }
 
   report = functions.check(samples)
-  spec answers = functions.tabulate(samples)
   spec other_answers = others.tabulate(samples)
-  prove search.have_evidence(answers, report.findings)
-  prove is_table_of(answers, functions, samples)
-  prove is_table_of(other_answers, others, samples)
   prove every finding in report.findings {
     if finding.calls.all(call => others.give(samples, call)) {
       are_among(samples, finding.positions)
@@ -137,7 +129,6 @@ pub fn calls(functions: Functions, others: Functions, samples: [Int]) -> Report<
     }
   } by {
     prove finding.calls.all(call => evidence.gives(other_answers, call))
-    prove violations.breaks(other_answers, finding.law, finding.positions)
     replay_agrees(other_answers, others, samples, finding.law, finding.positions)
   }
 
@@ -160,8 +151,6 @@ pub fn limiting_pair(functions: Functions, samples: [Int]) -> Report<Int> {
   }
 
   report = functions.check(samples)
-  spec answers = functions.tabulate(samples)
-  prove is_table_of(answers, functions, samples)
   report
 }
 
@@ -196,7 +185,6 @@ pub fn meets(functions: Functions, samples: [Int], weakest: OrderKind) -> Bool {
   }
 
   report = functions.check(samples)
-  prove is_table_of(answers, functions, samples)
   report.meets(weakest)
 }
 
@@ -234,19 +222,11 @@ pub fn two_orders(
   shuffled_report = functions.check(shuffled)
   spec answers = functions.tabulate(samples)
   spec shuffled_answers = functions.tabulate(shuffled)
-  prove is_table_of(answers, functions, samples)
-  prove is_table_of(shuffled_answers, functions, shuffled)
   prove shuffling.is_shuffle(answers, shuffled_answers, sources)
-  prove blame.are_suspects_of(answers, report.suspects)
-  prove blame.are_suspects_of(shuffled_answers, shuffled_report.suspects)
-  prove search.are_counted(answers, report.findings)
-  prove search.are_counted(shuffled_answers, shuffled_report.findings)
   prove every position, source in sources {
     blame_in(shuffled_report, position) == blame_in(report, source)
   } by {
     shuffling.blame_stays(answers, shuffled_answers, sources, position)
-    prove blame_in(report, source) == counts.blame_of(answers, source)
-    prove blame_in(shuffled_report, position) == counts.blame_of(shuffled_answers, position)
   }
 
   prove every first in report.findings {

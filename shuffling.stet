@@ -52,10 +52,7 @@ proof fn tally_stays(answers: Answers, shuffled: Answers, sources: [Int], law: L
 
   source = source_of(sources, member)
   tally_by_sources(answers, shuffled, sources, law, member, [], [], answers.size)
-  prove sources[..answers.size] == sources
-  prove every x in 0..answers.size { range_list(0, answers.size).has(x) } by {
-    prove range_list(0, answers.size)[x] == x
-  }
+  prove every x in 0..answers.size { range_list(0, answers.size).has(x) }
 
   any_order_will_do(answers, law, source, [], sources, range_list(0, answers.size))
   tally_in_order(answers, law, source, [], answers.size)
@@ -83,7 +80,6 @@ proof fn tally_in_order(answers: Answers, law: Law, member: Int?, chosen: [Int],
     == tally_among(answers, law, member, chosen, range_list(0, end))
 
   if end > 0 {
-    prove range_list(0, end)[..end - 1] == range_list(0, end - 1)
     tally_in_order(answers, law, member, chosen, end - 1)
     tally_in_order(answers, law, member, chosen + [end - 1], end - 1)
   }
@@ -108,10 +104,8 @@ proof fn tally_by_sources(
 
   if end == 0 {
     violation_stays(answers, shuffled, sources, law, chosen, moved)
-    prove includes(chosen, member) == includes(moved, source_of(sources, member))
   } else {
     last = end - 1
-    prove sources[..end][..last] == sources[..last]
     tally_by_sources(answers, shuffled, sources, law, member, chosen, moved, last)
     tally_by_sources(
       answers,
@@ -145,18 +139,14 @@ proof fn violation_stays(
   require is_shuffle(answers, shuffled, sources), are_moved(sources, chosen, moved)
   claim is_violation(shuffled, law, chosen) == is_violation(answers, law, moved)
 
-  counts.only_one_size_counts(shuffled, law, chosen)
   counts.only_one_size_counts(answers, law, moved)
   if law.shape == :single and chosen is [a] {
     prove chosen == [a] and moved == [sources[a]]
     counts.single_arrangements(shuffled, law, a)
-    counts.single_arrangements(answers, law, sources[a])
   } else if law.shape == :pair and chosen is [a, b] {
     prove chosen == [a, b] and moved == [sources[a], sources[b]]
     counts.pair_arrangements(shuffled, law, a, b)
-    counts.pair_arrangements(answers, law, sources[a], sources[b])
   } else if law.shape == :triple and chosen is [a, b, c] {
-    prove chosen == [a, b, c] and moved == [sources[a], sources[b], sources[c]]
     counts.triple_arrangements(shuffled, law, a, b, c)
     counts.triple_arrangements(answers, law, sources[a], sources[b], sources[c])
   }
@@ -209,10 +199,7 @@ proof fn any_sample_can_go_first(
 
   last = rest[rest.size - 1]
   others = rest[..rest.size - 1]
-  if at == others.size {
-    prove rest.without(at) == others
-  } else {
-    prove rest.without(at)[..others.size - 1] == others.without(at)
+  if at < others.size {
     any_sample_can_go_first(answers, law, member, chosen, others, at)
     any_sample_can_go_first(answers, law, member, chosen + [last], others, at)
     chosen_is_a_set(

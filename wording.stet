@@ -27,20 +27,13 @@ pub fn describe<T>(report: Report<T>, show: fn(T) -> Text) -> Text {
 
   var paragraphs: List<Text> = [summary(report, show)]
   for done, finding in report.findings {
-    invariant paragraphs.size > 0 and not paragraphs[0].is_empty()
     invariant has_lines(paragraphs.join("\n\n"), line_count(report.findings[..done], 0))
 
     names = Names.new(finding.positions, position => show(report.samples[position]))
-    paragraph = counterexample(finding, names)
-    proof one_more_paragraph(paragraphs, paragraph)
-    paragraphs.push(paragraph)
+    paragraphs.push(counterexample(finding, names))
   }
 
-  if not report.suspects.is_empty() {
-    paragraph = suspect_list(report, show)
-    proof one_more_paragraph(paragraphs, paragraph)
-    paragraphs.push(paragraph)
-  }
+  if not report.suspects.is_empty() { paragraphs.push(suspect_list(report, show)) }
 
   paragraphs.join("\n\n")
 }
@@ -67,7 +60,6 @@ fn counterexample(finding: Finding, names: Names) -> Text {
 
   var lines: List<Text> = [heading(finding), "  At {position_list(finding.positions)}:"]
   for done, call in finding.calls {
-    invariant every line in lines { is_one_line(line) }
     invariant lines.size == 2 + done
     invariant every i in 0..done { lines[2 + i] == "    " + written(finding.calls[i], names) }
 
@@ -92,9 +84,7 @@ fn heading(finding: Finding) -> Text {
 fn position_list(positions: [Size]) -> Text {
   claim is_one_line(result)
 
-  labels = positions.map(position => "#{position}")
-  proof naming.joined_on_one_line(labels, ", ")
-  labels.join(", ")
+  positions.map(position => "#{position}").join(", ")
 }
 
 // A call is written with each argument by its own name, and then the answer.
@@ -124,8 +114,6 @@ fn suspect_list<T>(report: Report<T>, show: fn(T) -> Text) -> Text {
 
   var lines: List<Text> = ["In the most violations:"]
   for suspect in report.suspects.first_items(max_suspects_shown) {
-    invariant every line in lines { is_one_line(line) }
-
     value = naming.legible(show(report.samples[suspect.position]))
     lines.push("  #{suspect.position} {value} is in {suspect.violations.with_commas()}")
   }

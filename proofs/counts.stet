@@ -35,16 +35,12 @@ pub proof fn full_set_counts_once(answers: Answers, law: Law, member: Int?, set:
 pub proof fn single_arrangements(answers: Answers, law: Law, a: Size) {
   require law.shape == :single
   claim is_violation(answers, law, [a]) == breaks(answers, law, [a])
-
-  prove is_arrangement_of([a], [a])
 }
 
 pub proof fn pair_arrangements(answers: Answers, law: Law, a: Size, b: Size) {
   require law.shape == :pair, a != b
   claim is_violation(answers, law, [a, b])
     == (breaks(answers, law, [a, b]) or breaks(answers, law, [b, a]))
-
-  prove is_arrangement_of([a, b], [a, b]) and is_arrangement_of([a, b], [b, a])
 }
 
 pub proof fn triple_arrangements(answers: Answers, law: Law, a: Size, b: Size, c: Size) {

@@ -77,6 +77,7 @@ spec fn are_settled(
 proof fn positions_tell_apart(a: Size, first: [u8], b: Size, second: [u8]) {
   claim a == b or with_position(a, first) != with_position(b, second)
 
+  // Different positions print differently, and the space keeps each apart from its text.
   distinct_ints_print_differently(a, b)
   joined_parts_match("#" + signed_decimal(a), first, ' ', "#" + signed_decimal(b), second)
 }

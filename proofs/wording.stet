@@ -10,11 +10,3 @@ proof fn joined_lines(lines: [Text]) {
   if lines.size > 1 { joined_lines(lines[..lines.size - 1]) }
   parts_join(lines[..lines.size - 1].join("\n"), '\n', lines[lines.size - 1])
 }
-
-// A paragraph adds its own lines, and a blank one.
-proof fn one_more_paragraph(paragraphs: [Text], paragraph: Text) {
-  require paragraphs.size > 0
-  claim (paragraphs + [paragraph]).join("\n\n") == paragraphs.join("\n\n") + "\n\n" + paragraph
-
-  prove (paragraphs + [paragraph])[..paragraphs.size] == paragraphs
-}
