@@ -40,7 +40,7 @@ pub spec fn are_ranked(suspects: [Suspect]) -> Bool {
 // Cycles aren't counted. There can be exponentially many, and a shortest one always holds a
 // violation of another law, which is counted.
 pub fn count_violations(answers: Answers, law: Law, edit blame: [Int]) -> Int? {
-  proved require blame.size == answers.size
+  require blame.size == answers.size
   claim counts.is_count_of(answers, law, result)
   claim every position in 0..answers.size {
     blame[position] == (old blame)[position] + tally(answers, law, position, [], answers.size)
@@ -82,7 +82,7 @@ pub fn rank(blame: [Int]) -> List<Suspect> {
 
 fn count_singles(answers: Answers, law: Law, edit blame: [Int]) -> Int {
   require law.shape == :single
-  proved require blame.size == answers.size
+  require blame.size == answers.size
   claim has_counted(answers, law, answers.size, 0, result, old blame, blame)
 
   var count = 0
@@ -100,7 +100,7 @@ fn count_singles(answers: Answers, law: Law, edit blame: [Int]) -> Int {
 
 fn count_pairs(answers: Answers, law: Law, edit blame: [Int]) -> Int {
   require law.shape == :pair
-  proved require blame.size == answers.size
+  require blame.size == answers.size
   claim has_counted(answers, law, answers.size, 0, result, old blame, blame)
 
   var count = 0
@@ -123,7 +123,7 @@ fn count_pairs(answers: Answers, law: Law, edit blame: [Int]) -> Int {
 
 fn count_triples(answers: Answers, law: Law, edit blame: [Int]) -> Int {
   require law.shape == :triple
-  proved require blame.size == answers.size
+  require blame.size == answers.size
   claim has_counted(answers, law, answers.size, 0, result, old blame, blame)
 
   var count = 0
@@ -143,7 +143,7 @@ fn count_triples(answers: Answers, law: Law, edit blame: [Int]) -> Int {
 
 // Counts the violations that are made of these two samples and an earlier one.
 fn count_thirds(answers: Answers, law: Law, a: Size, b: Size, edit blame: [Int]) -> Int {
-  proved require law.shape == :triple and b < a < answers.size and blame.size == answers.size
+  require law.shape == :triple and b < a < answers.size and blame.size == answers.size
   claim result == tally(answers, law, none, [a, b], b)
   claim every position in 0..answers.size {
     blame[position] == (old blame)[position] + tally(answers, law, position, [a, b], b)
@@ -167,7 +167,7 @@ fn count_thirds(answers: Answers, law: Law, a: Size, b: Size, edit blame: [Int])
 }
 
 fn some_arrangement_breaks(answers: Answers, law: Law, a: Size, b: Size, c: Size) -> Bool {
-  proved require law.shape == :triple and c < b < a < answers.size
+  require law.shape == :triple and c < b < a < answers.size
   claim result == counts.is_violation(answers, law, [a, b, c])
 
   proof counts.triple_arrangements(answers, law, a, b, c)

@@ -34,8 +34,9 @@ pub spec fn are_evidence(answers: Answers, law: Law, positions: [Size], calls: [
 
 // Returns the calls whose answers can't all stand, given a counterexample to the law.
 pub fn calls_for(answers: Answers, law: Law, positions: [Size]) -> List<Call> {
-  proved require violations.breaks(answers, law, positions)
-  claim are_evidence(answers, law, positions, result)
+  claim if violations.breaks(answers, law, positions) {
+    are_evidence(answers, law, positions, result)
+  }
 
   match (law, positions) {
     (:equal_reflexive, [a]) => [equal(answers, a, a)]

@@ -20,7 +20,7 @@ pub data Finding {
 
 // Returns a finding for each broken law, and adds its violations to the samples' blame.
 pub fn find_all(answers: Answers, edit blame_by_sample: [Int]) -> List<Finding> {
-  proved require blame_by_sample.size == answers.size
+  require blame_by_sample.size == answers.size
   claim are_findings_of(answers, result)
   claim are_in_order(result)
   claim have_evidence(answers, result)
