@@ -150,8 +150,7 @@ pub fn limiting_pair(functions: Functions, samples: [Int]) -> Report<Int> {
       }
   }
 
-  report = functions.check(samples)
-  report
+  functions.check(samples)
 }
 
 pub fn meets(functions: Functions, samples: [Int], weakest: OrderKind) -> Bool {
@@ -184,8 +183,7 @@ pub fn meets(functions: Functions, samples: [Int], weakest: OrderKind) -> Bool {
     }
   }
 
-  report = functions.check(samples)
-  report.meets(weakest)
+  functions.check(samples).meets(weakest)
 }
 
 pub fn objections(functions: Functions, samples: [Int], weakest: OrderKind) -> Text {
