@@ -3,6 +3,7 @@
 ## Open questions about the spec
 - **What if a position in front makes one sample read like another?** With the texts `0`, `0` and `#0 0`, the first becomes `#0 0`, just like the third. Samples that aren't alike are meant to get no position, but rule 7 comes first, so here the third is written `#2 #0 0`.
 - **Do Unicode's own line separators (U+0085, U+2028 and U+2029) break a line?** Here they don't count, since only codes 0 to 31 and 127 are to be escaped. A viewer that starts a new line at them will show such a value on two.
+- **Should a value that holds `, ` be quoted?** The samples `a` and `a, a` have different names, but both ways round their call is written `equal(a, a, a)`, so one counterexample can say that it's both true and false. Only the `At` line settles which is which. Here such a value is written as it is, since it isn't among those that are to be quoted.
 
 ## Rules that must always hold
 1. Every counterexample breaks the law that it names when I call my functions on it again.

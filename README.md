@@ -77,15 +77,36 @@ These rules also apply to the text that your own `show` returns.
 - A value whose text is empty, begins or ends with a space, or holds a control character (codes 0 to 31, and 127) is written between double quotes, as in `hash("a\n")`. Inside them, the escapes are `\n`, `\r`, `\t`, `\"` and `\\`, and `\x` with two lower-case hex digits for any other control character. All other values are written as they are.
 - If different samples of one counterexample would then be written alike, each of those gets its position in front, as in `equal(#0 0, #1 0)` for the floats 0.0 and -0.0. So do the two samples that the first line names.
 
-Values can still look alike to the eye in other ways, such as similar letters or invisible characters outside ASCII. The positions settle it: a counterexample's are on its `At` line, and the first line's are in `limiting_pair`.
+Values can still look alike to the eye in other ways, such as similar letters or invisible characters outside ASCII, and a comma in a value can hide where an argument ends. The positions settle it: a counterexample's are on its `At` line, and the first line's are in `limiting_pair`.
 
 ## What's proved
-- Every counterexample breaks the law that it names when the functions are called on it again.
-- If some different samples break a law, that law is reported, with the counterexample that has the earliest first position, then the earliest second, and so on.
+About the findings:
+- Every counterexample breaks the law that it names when the functions are called on it again, and it never uses one sample twice.
+- If some different samples break a law, that law is reported once, with the counterexample that has the earliest first position, then the earliest second, and so on.
 - If the samples have an ordering cycle, one is reported, and none among them is shorter, or as short and earlier in that same way.
+- A finding's `calls` are on its own samples, and have the answers that your functions give. None is missing, since any functions that gave those answers would break the law.
 - A report has no findings exactly when, on the samples, equality is an equivalence, the comparison is an order in which equal values tie, and equal values have one hash. So a hash that unequal values share is never a fault.
+
+About the verdict:
 - The order is called total, weak, partial or broken exactly when it is so on the samples, by the definitions in textbook.stet.
+- There's a `limiting_pair` exactly when the order is weak or partial. Your functions say that its samples tie without being equal, or that they're unordered, respectively.
+- `meets(kind)` is true, and `objections(kind)` is empty, exactly when no law is broken and the order is of that kind or a stronger one. Then equal samples tie and have one hash. For `:weak` or `:total`, the comparison is also what std's sorts ask for, on the samples.
 
-The proofs are checked for Int samples with any three functions, and cover the calls that return. The code never looks inside a sample, so other types take the same path.
+About the counts:
+- A `violation_count` is the number of sets of samples that break the law, as counts.stet defines it.
+- The `suspects` are just the samples that are in violations, each with the number that it's in. Those in more come first, and those in as many are in the samples' order.
+- Listing the samples in another order changes no law's count, and no sample's.
 
-The counts, the ranking of suspects, a finding's `calls` and the report's `limiting_pair` are only tested, against a slow model. That values stay on their lines and can be told apart is only tested, by reading drawn texts back from reports. The rest of the text, `meets`, `objections` and the `Ordering` adapters are tested by examples.
+About the text, whatever `show` returns:
+- No value breaks a line. The number of lines depends only on the findings and the number of suspects, and the line feeds between them are the only control characters (codes 0 to 31, and 127).
+- The different samples of one counterexample, or of the first line, get different names. No name is empty, or begins or ends with a space.
+- A counterexample's paragraph has a line for each call, with each argument by its own name and then the answer.
+
+The proofs are checked for Int samples with any three functions and any pure `show` (see proved.stet), and cover the calls that return. The code never looks inside a sample, so other types take the same path. `stet prove` on your own program proves a few of these claims again, which took about 20 s the first time.
+
+## What's only tested
+- That a check never panics unless your functions do. Indexes, lookups and counters are checked at run time where they aren't proved. The tests compare reports with a slow model, and go up to 1,000 samples.
+- That a name is made from the right sample's text, that its escapes can be read back, that it has a position only when it needs one, and that the first line and the list of suspects put each value in its place. The tests read drawn texts back from reports.
+- The rest of the text, by examples. That includes the order of the paragraphs and of a finding's calls, and the counts and positions as they're printed.
+- That a report with findings always has suspects, and that `objections` gives the whole text when it isn't empty.
+- `Ordering.of`, `of_sign` and `of_before`, by examples.
