@@ -1,4 +1,4 @@
-import laws { Ordering }
+import laws { Law, Ordering }
 
 fn text_for(take samples: List<Int>, compare: pure fn(Int, Int) -> Ordering) -> Text {
   "{laws.check(samples, (a, b) => a == b, compare, u64.wrap)}"
@@ -59,4 +59,93 @@ test "the caller can show the values, and only the first few suspects are listed
       #3 T13 is in 1
       and 2 more
     """
+}
+
+// Returns the law's paragraph from a report in which every law is broken. The answers are
+// arbitrary, and each sample is shown as its position.
+fn paragraph_on(law: Law) -> Text {
+  equalities = Set.of([(0, 0), (1, 0), (1, 1), (2, 1)])
+  comparisons: List<List<Ordering>> = [
+    [:tied, :less, :greater],
+    [:greater, :tied, :less],
+    [:less, :tied, :unordered],
+  ]
+
+  report = laws.check(
+    [0, 1, 2],
+    (a, b) => equalities.has((a, b)),
+    (a, b) => comparisons[a][b],
+    a => u64(10 + a),
+  )
+
+  "{report}".split_text("\n\n")[1 + Int(law)]
+}
+
+test "each law is stated in its own words, and its calls are in the order that it reads" {
+  law = each(Law.all)
+  expect paragraph_on(law) == match law {
+    :equal_reflexive => """
+      A value must equal itself (equal_reflexive, 1 violation).
+        At #2:
+          equal(2, 2) is false
+      """
+    :equal_symmetric => """
+      If a equals b, then b must equal a (equal_symmetric, 2 violations).
+        At #1, #0:
+          equal(1, 0) is true
+          equal(0, 1) is false
+      """
+    :equal_transitive => """
+      If a equals b and b equals c, then a must equal c (equal_transitive, 1 violation).
+        At #2, #1, #0:
+          equal(2, 1) is true
+          equal(1, 0) is true
+          equal(2, 0) is false
+      """
+    :equal_hashes => """
+      Equal values must have the same hash (equal_hashes, 2 violations).
+        At #1, #0:
+          equal(1, 0) is true
+          hash(1) is 11
+          hash(0) is 10
+      """
+    :equal_ties => """
+      Equal values must tie (equal_ties, 1 violation).
+        At #1, #0:
+          equal(1, 0) is true
+          compare(1, 0) is greater
+      """
+    :compare_reflexive => """
+      A value must tie with itself (compare_reflexive, 1 violation).
+        At #2:
+          compare(2, 2) is unordered
+      """
+    :compare_symmetric => """
+      Swapping two values must reverse their comparison (compare_symmetric, 1 violation).
+        At #1, #2:
+          compare(1, 2) is less
+          compare(2, 1) is tied
+      """
+    :less_transitive => """
+      If a < b and b < c, then a < c (less_transitive, 1 violation).
+        At #0, #1, #2:
+          compare(0, 1) is less
+          compare(1, 2) is less
+          compare(0, 2) is greater
+      """
+    :ties_alike => """
+      Tied values must compare alike with any other (ties_alike, 1 violation).
+        At #2, #1, #0:
+          compare(2, 1) is tied
+          compare(1, 0) is greater
+          compare(2, 0) is less
+      """
+    :no_cycles => """
+      A chain of rising values must not return to its start (no_cycles, a shortest one has 3 steps).
+        At #0, #1, #2:
+          compare(0, 1) is less
+          compare(1, 2) is less
+          compare(2, 0) is less
+      """
+  }
 }
