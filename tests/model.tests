@@ -115,6 +115,38 @@ fn is_enough(finding: Finding) -> Bool {
   )
 }
 
+fn numbers_in(line: Str) -> List<Int> {
+  line.split_in(ascii_set(" #,:")).filter_map(word => word.to_int())
+}
+
+// The text gives the report's own counts, positions and reason. Its samples have to be their own
+// positions, and its counts below a thousand, which would be written with a comma.
+fn expect_faithful_text(report: Report<Int>) {
+  paragraphs = "{report}".split_text("\n\n").map(part => part.lines())
+  ending = match report.limiting_pair {
+    some((a, b)) if report.order == :weak => ", since {a} and {b} tie without being equal."
+    some((a, b)) => ", since {a} and {b} are unordered."
+    none => "."
+  }
+
+  expect numbers_in(paragraphs[0][0])[..2] == [report.samples.size, report.findings.size]
+  expect paragraphs[0][0].ends_with("The order is {report.order.name}{ending}")
+  for at, finding in report.findings {
+    lines = paragraphs[at + 1]
+    expect lines[0].contains("({finding.law.name}, ")
+    expect numbers_in(lines[0]) == [finding.violation_count else finding.positions.size]
+    expect numbers_in(lines[1]) == report.values(finding)
+  }
+
+  if report.suspects.is_empty() { return }
+  var rows: List<List<Int>> = report.suspects.first_items(5).map(suspect => {
+    [suspect.position, report.samples[suspect.position], suspect.violations]
+  })
+
+  if report.suspects.size > 5 { rows.push([report.suspects.size - 5]) }
+  expect paragraphs[paragraphs.size - 1][1..].map(line => numbers_in(line)) == rows
+}
+
 fn expect_model(world: World) {
   report = world.check(world.values())
   var blame = world.values().map(_ => 0), broken = List<Law>()
@@ -163,6 +195,7 @@ fn expect_model(world: World) {
   }
 
   expect OrderKind.all.filter(weakest => report.meets(weakest)) == met
+  expect_faithful_text(report)
 }
 
 // Returns a lawful world with a few wrong answers, since a wholly random one breaks every law.
@@ -252,6 +285,7 @@ test "cycles in sparse comparisons match the model" (seed: u64) {
   expect world.replay(:no_cycles, report.values(cycle))
   expect cycle.positions.size == world.shortest_cycle_size()
   expect report.values(cycle) == world.earliest_shortest_cycle()
+  expect_faithful_text(report)
 }
 
 test "the earliest of many cycles that are equally short is shown" (seed: u64) {
