@@ -43,7 +43,7 @@ demo/main.stet is a whole program, which finds a cycle in a comparator of file n
 
 They have to be pure, and the compiler refuses one that isn't. If one panics, so does the check.
 
-Only the samples are judged, so include the awkward ones: extremes, near misses, and equal values that are spelled differently. Time grows with the cube of their number, and memory with the square. In an optimized build, 200 samples took under 0.1 s, and 1,000 took 2 to 7 s and 10 MB.
+Only the samples are judged, so include the awkward ones: extremes, near misses, and equal values that are spelled differently. Time grows with the cube of their number, and memory with the square. In an optimized build, 200 samples took about 0.1 s at most. 1,000 took some 10 MB and a few seconds, or 12 s when the answers were random.
 
 ## The report
 | | |
@@ -52,7 +52,7 @@ Only the samples are judged, so include the awkward ones: extremes, near misses,
 | `objections(kind)` | The report's text, or "" if it meets that kind. |
 | `"{report}"`, `describe(show)` | The report's text. `describe` is for values that can't be printed as they are. |
 | `order` | `:total`, `:weak` if some unequal values tie, `:partial` if some are unordered, or `:broken`. |
-| `limiting_pair` | The positions of two samples that make the order weak or partial. |
+| `limiting_pair` | The positions of two samples that make the order weak or partial. It may be one sample twice, if that ties with itself but doesn't equal itself. |
 | `findings`, `finding(law)` | For each broken law, a counterexample's `positions`, the `calls` that show it, and a `violation_count`. |
 | `values(finding)` | The counterexample's values. `law.is_broken_by(values, equal, compare, hash)` tries them again. |
 | `suspects` | The samples that are in violations, beginning with those in the most. |
@@ -77,7 +77,7 @@ These rules also apply to the text that your own `show` returns.
 - A value whose text is empty, begins or ends with a space, or holds a control character (codes 0 to 31, and 127) is written between double quotes, as in `hash("a\n")`. Inside them, the escapes are `\n`, `\r`, `\t`, `\"` and `\\`, and `\x` with two lower-case hex digits for any other control character. All other values are written as they are.
 - If different samples of one counterexample would then be written alike, each of those gets its position in front, as in `equal(#0 0, #1 0)` for the floats 0.0 and -0.0. So do the two samples that the first line names.
 
-Values can still look alike to the eye in other ways, such as similar letters or invisible characters outside ASCII, and a comma in a value can hide where an argument ends. The positions settle it: a counterexample's are on its `At` line, and the first line's are in `limiting_pair`.
+Values can still look alike to the eye in other ways, such as similar letters or invisible characters outside ASCII. A comma in a value can hide where an argument ends, and a value that has quotes of its own can pass for one that was quoted. The positions settle it: a counterexample's are on its `At` line, and the first line's are in `limiting_pair`.
 
 ## What's proved
 About the findings:
@@ -98,7 +98,7 @@ About the counts:
 - Listing the samples in another order changes no law's count, and no sample's.
 
 About the text, whatever `show` returns:
-- No value breaks a line. The number of lines depends only on the findings and the number of suspects, and the line feeds between them are the only control characters (codes 0 to 31, and 127).
+- No value adds a line feed or another control character (codes 0 to 31, and 127), so the number of lines depends only on the findings and the number of suspects. That doesn't cover Unicode's own line separators and controls, such as U+2028, which are written as they are.
 - The different samples of one counterexample, or of the first line, get different names. No name is empty, or begins or ends with a space.
 - A counterexample's paragraph has a line for each call, with each argument by its own name and then the answer.
 
@@ -107,6 +107,7 @@ The proofs are checked for Int samples with any three functions and any pure `sh
 ## What's only tested
 - That a check never panics unless your functions do. Indexes, lookups and counters are checked at run time where they aren't proved. The tests compare reports with a slow model, and go up to 1,000 samples.
 - That a name is made from the right sample's text, that its escapes can be read back, that it has a position only when it needs one, and that the first line and the list of suspects put each value in its place. The tests read drawn texts back from reports.
-- The rest of the text, by examples. That includes the order of the paragraphs and of a finding's calls, and the counts and positions as they're printed.
+- That the text gives the report's own verdict, counts and positions, with its paragraphs in order. The tests read them back from drawn reports.
+- The rest of the text, by examples. Each law has one, for its statement and the order of its calls.
 - That a report with findings always has suspects, and that `objections` gives the whole text when it isn't empty.
 - `Ordering.of`, `of_sign` and `of_before`, by examples.
