@@ -2,8 +2,9 @@
 
 ## Open questions about the spec
 - **What if a position in front makes one sample read like another?** With the texts `0`, `0` and `#0 0`, the first becomes `#0 0`, just like the third. Samples that aren't alike are meant to get no position, but rule 7 comes first, so here the third is written `#2 #0 0`.
-- **Do Unicode's own line separators (U+0085, U+2028 and U+2029) break a line?** Here they don't count, since only codes 0 to 31 and 127 are to be escaped. A viewer that starts a new line at them will show such a value on two.
-- **Should a value that holds `, ` be quoted?** The samples `a` and `a, a` have different names, but both ways round their call is written `equal(a, a, a)`, so one counterexample can say that it's both true and false. Only the `At` line settles which is which. Here such a value is written as it is, since it isn't among those that are to be quoted.
+- **Do Unicode's own line separators (U+0085, U+2028 and U+2029) break a line?** Here they don't count, since only codes 0 to 31 and 127 are to be escaped. A viewer that starts a new line at them, as Python's `splitlines` does, will show such a value on two. Unicode's other controls, such as U+009B and U+202E, aren't escaped either. They could all be quoted and escaped, at the cost of a longer rule.
+- **Should a value that holds `, ` be quoted?** The samples `a` and `a, a` have different names, but both ways round their call is written `equal(a, a, a)`, so one counterexample can say that it's both true and false. Only the `At` line settles which is which. Here such a value is written as it is, since it isn't among those that are to be quoted. Quoting it would also quote most tuples, lists and records. A narrower rule would put positions in front only where two different calls would read alike.
+- **Should a value that begins with a double quote be quoted?** An empty text and a text of two quote marks, as in JSON, are both written `""`. Within one counterexample they get positions, but if it holds only one of them, its reader may try the wrong value again. Here such a value is written as it is, since it isn't among those that are to be quoted. Quoting it, as `"\"\""`, would settle which is meant.
 
 ## Rules that must always hold
 1. Every counterexample breaks the law that it names when I call my functions on it again.
