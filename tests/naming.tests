@@ -77,3 +77,57 @@ test "a value that reads like another's position and text gets its own position"
     "    equal(#0 #2 0, #2 0) is false",
   ]
 }
+
+// Its equality wrongly tests for a prefix.
+fn text_when_prefixes_are_equal(take samples: List<Text>) -> Text {
+  "{laws.check(samples, (a, b) => b.starts_with(a), (a, b) => Ordering.of(a, b), _ => 0)}"
+}
+
+test "calls that would read alike get positions, and other counterexamples don't" {
+  expect text_when_prefixes_are_equal(["a", "a, a"]) == """
+    Checked 2 samples and found 2 broken laws. The order is broken.
+
+    If a equals b, then b must equal a (equal_symmetric, 1 violation).
+      At #0, #1:
+        equal(#0 a, #1 a, a) is true
+        equal(#1 a, a, #0 a) is false
+
+    Equal values must tie (equal_ties, 1 violation).
+      At #0, #1:
+        equal(a, a, a) is true
+        compare(a, a, a) is less
+
+    In the most violations:
+      #0 a is in 2
+      #1 a, a is in 2
+    """
+}
+
+test "a comma is no reason for quotes or positions" {
+  text = text_when_prefixes_are_equal(["a", "a, b"])
+  expect text.lines()[4..6] == ["    equal(a, a, b) is true", "    equal(a, b, a) is false"]
+  expect text.lines()[9..11] == ["    equal(a, a, b) is true", "    compare(a, a, b) is less"]
+}
+
+test "calls that would read alike get positions even if they have one answer" {
+  texts: List<Text> = ["a", "b, a", "a, b"]
+  report = laws.check(
+    [0, 1, 2],
+    (a, b) => a == b,
+    (a, b) => if a == b { :tied } else if (a + 1) % 3 == b { :less } else { :greater },
+    _ => 0,
+  )
+
+  paragraphs = report.describe(i => texts[i]).split_text("\n\n").map(part => part.lines())
+  expect paragraphs[1][2..] == [
+    "    compare(a, b, a) is less",
+    "    compare(b, a, a, b) is less",
+    "    compare(a, a, b) is greater",
+  ]
+
+  expect paragraphs[2][2..] == [
+    "    compare(#0 a, #1 b, a) is less",
+    "    compare(#1 b, a, #2 a, b) is less",
+    "    compare(#2 a, b, #0 a) is less",
+  ]
+}
