@@ -52,6 +52,7 @@ fn summary<T>(report: Report<T>, show: fn(T) -> Text) -> Text {
 
 // This is given no samples, so it can only write them by their names.
 fn counterexample(finding: Finding, names: Names) -> Text {
+  proved require are_unambiguous(finding.calls, names)
   claim has_lines(result, 2 + finding.calls.size)
   claim result.bytes.parts('\n').size == 2 + finding.calls.size
   claim every i, call in finding.calls {
@@ -89,12 +90,37 @@ fn position_list(positions: [Size]) -> Text {
 
 // A call is written with each argument by its own name, and then the answer.
 spec fn written(call: Call, names: Names) -> [u8] {
+  asked(call, names) + " is " + match call {
+    :equal(_, _, true) => "true"
+    :equal(_, _, false) => "false"
+    :compare(_, _, answer) => answer.name
+    :hash(_, answer) => signed_decimal(answer)
+  }
+}
+
+// How a call reads up to its closing parenthesis.
+spec fn asked(call: Call, names: Names) -> [u8] {
   match call {
-    :equal(a, b, true) => "equal(" + names.name(a) + ", " + names.name(b) + ") is true"
-    :equal(a, b, false) => "equal(" + names.name(a) + ", " + names.name(b) + ") is false"
-    :compare(a, b, answer) =>
-      "compare(" + names.name(a) + ", " + names.name(b) + ") is " + answer.name
-    :hash(a, answer) => "hash(" + names.name(a) + ") is " + signed_decimal(answer)
+    :equal(a, b, _) => "equal(" + names.name(a) + ", " + names.name(b) + ")"
+    :compare(a, b, _) => "compare(" + names.name(a) + ", " + names.name(b) + ")"
+    :hash(a, _) => "hash(" + names.name(a) + ")"
+  }
+}
+
+// Two calls only read alike if they're of one function on the same samples.
+spec fn are_unambiguous(calls: [Call], names: Names) -> Bool {
+  every first in calls {
+    every second in calls {
+      if asked(first, names) == asked(second, names) { is_same_call(first, second) }
+    }
+  }
+}
+
+spec fn is_same_call(first: Call, second: Call) -> Bool {
+  match (first, second) {
+    (:equal(a, b, _), :equal(c, d, _)) | (:compare(a, b, _), :compare(c, d, _)) => a == c and b == d
+    (:hash(a, _), :hash(b, _)) => a == b
+    else => false
   }
 }
 

@@ -164,6 +164,60 @@ test "values that imitate each other's positions can be told apart" (seed: u64) 
   for report in reports_on(texts.size) { expect_readable(report, texts) }
 }
 
+// A slow model of the names in one counterexample, for texts that need no quotes. Each pass gives a
+// position to the samples that still have another's text or name.
+fn model_names(positions: [Size], texts: [Text]) -> List<Text> {
+  var names = copy texts
+  for _ in positions {
+    for a in positions {
+      if positions.any(b => b != a and (texts[b] == texts[a] or names[b] == texts[a])) {
+        names[a] = "#{a} {texts[a]}"
+      }
+    }
+  }
+
+  names
+}
+
+fn model_calls(calls: [Call], names: [Text]) -> List<Text> {
+  calls.map(call => {
+    function = match call {
+      :equal(_, _, _) => "equal"
+      :compare(_, _, _) => "compare"
+      :hash(_, _) => "hash"
+    }
+
+    "    {function}({arguments(call).map(position => names[position]).join(", ")})"
+  })
+}
+
+// This compares whole calls, so the texts can hold the words around a value.
+fn expect_calls_told_apart(report: Report<Int>, texts: [Text]) {
+  paragraphs = report.describe(i => texts[i]).split_text("\n\n").map(part => part.lines())
+  with_positions = List.filled_by(texts.size, i => "#{i} {texts[i]}")
+  for at, finding in report.findings {
+    calls: List<Text> = paragraphs[at + 1][2..].map(line => line.cut_last_text(" is ").0)
+    expect Set.of(calls).size == finding.calls.size
+
+    usual = model_calls(finding.calls, model_names(finding.positions, texts))
+    is_ambiguous = Set.of(usual).size < usual.size
+    expect calls == if is_ambiguous { model_calls(finding.calls, with_positions) } else { usual }
+  }
+}
+
+test "all samples get positions just when calls would read alike" (seed: u64) {
+  // Texts that are made of a few of the same words often run together in the same way.
+  words: List<Text> = ["a", "a", "a", "a", "b", "#0 a", "#1 a", "a) is true"]
+  var rng = random.new(seed)
+  for _ in 0..10 {
+    texts = List.filled_by(2 + rng.below(5), _ => {
+      List.filled_by(1 + rng.below(3), _ => words[rng.below(words.size)]).join(", ")
+    })
+
+    for report in reports_on(texts.size) { expect_calls_told_apart(report, texts) }
+  }
+}
+
 fn expect_reads_back(text: Str) {
   lines = laws.check([0], (_, _) => true, (_, _) => :greater, _ => 0).describe(_ => text).lines()
   expect lines.size == 8
