@@ -76,6 +76,7 @@ A violation is a set of different samples that breaks a law, however they're arr
 These rules also apply to the text that your own `show` returns.
 - A value whose text is empty, begins or ends with a space, or holds a control character (codes 0 to 31, and 127) is written between double quotes, as in `hash("a\n")`. Inside them, the escapes are `\n`, `\r`, `\t`, `\"` and `\\`, and `\x` with two lower-case hex digits for any other control character. All other values are written as they are.
 - If different samples of one counterexample would then be written alike, each of those gets its position in front, as in `equal(#0 0, #1 0)` for the floats 0.0 and -0.0. So do the two samples that the first line names.
+- If two different calls of one counterexample would then read alike up to their closing parenthesis, every sample of that counterexample gets its position in front, once, as in `equal(#0 a, #1 a, a)` and `equal(#1 a, a, #0 a)`. A comma by itself is no reason for quotes or positions.
 
 Values can still look alike to the eye in other ways, such as similar letters or invisible characters outside ASCII. A comma in a value can hide where an argument ends, and a value that has quotes of its own can pass for one that was quoted. The positions settle it: a counterexample's are on its `At` line, and the first line's are in `limiting_pair`.
 
@@ -101,12 +102,14 @@ About the text, whatever `show` returns:
 - No value adds a line feed or another control character (codes 0 to 31, and 127), so the number of lines depends only on the findings and the number of suspects. That doesn't cover Unicode's own line separators and controls, such as U+2028, which are written as they are.
 - The different samples of one counterexample, or of the first line, get different names. No name is empty, or begins or ends with a space.
 - A counterexample's paragraph has a line for each call, with each argument by its own name and then the answer.
+- Two different calls of one counterexample never read alike up to their closing parenthesis.
 
 The proofs are checked for Int samples with any three functions and any pure `show` (see proved.stet), and cover the calls that return. The code never looks inside a sample, so other types take the same path. `stet prove` on your own program proves a few of these claims again, which took about 20 s the first time.
 
 ## What's only tested
 - That a check never panics unless your functions do. Indexes, lookups and counters are checked at run time where they aren't proved. The tests compare reports with a slow model, and go up to 1,000 samples.
 - That a name is made from the right sample's text, that its escapes can be read back, that it has a position only when it needs one, and that the first line and the list of suspects put each value in its place. The tests read drawn texts back from reports.
+- That a counterexample's samples all get their positions only if its calls would read alike without them. The tests compare drawn calls with a slow model.
 - That the text gives the report's own verdict, counts and positions, with its paragraphs in order. The tests read them back from drawn reports.
 - The rest of the text, by examples. Each law has one, for its statement and the order of its calls.
 - That a report with findings always has suspects, and that `objections` gives the whole text when it isn't empty.

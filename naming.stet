@@ -43,9 +43,21 @@ fn escaped(char: Char) -> Text {
 }
 
 // What the report calls each of the samples that it mentions together.
-pub type Names { by_position: Map<Size, Text> }
-  claim are_told_apart(@by_position)
+pub type Names { texts: Map<Size, Text>, by_position: Map<Size, Text> }
+  claim are_names_for(@texts, @by_position) and are_told_apart(@by_position)
+  claim every _, text in @texts { is_legible(text) }
   claim every _, name in @by_position { is_legible(name) }
+
+spec fn with_position(position: Int, text: [u8]) -> [u8] {
+  "#" + signed_decimal(position) + " " + text
+}
+
+// Each sample is called by its own text, with or without its own position.
+spec fn are_names_for(texts: Map<Size, Text>, names: Map<Size, Text>) -> Bool {
+  (every position, _ in names { texts.has(position) }) and every position, text in texts {
+    names.get(position) is some(name) and (name == text or name == with_position(position, text))
+  }
+}
 
 spec fn are_told_apart(names: Map<Size, Text>) -> Bool {
   every a, first in names {
@@ -64,7 +76,36 @@ pub fn Names.new(positions: [Size], text_at: fn(Size) -> Text) -> Names {
     texts[position] = legible(text_at(position))
   }
 
-  Names { by_position: distinct_names(texts) }
+  Names { by_position: distinct_names(texts), texts }
+}
+
+// Returns names for the same samples, each with its position in front once.
+pub fn Names.with_all_positions(self) -> Names {
+  claim every position: Size {
+    if @has(position) { result.has(position) and result.is_positioned(position) }
+  }
+
+  var names = copy @texts
+  for position, text in @texts {
+    invariant are_names_for(@texts, names)
+    invariant every done, done_text in @texts {
+      _rest.has(done) or names[done] == with_position(done, done_text)
+    }
+
+    names[position] = "#{position} {text}"
+  }
+
+  prove every a, first in names {
+    every b, second in names { a == b or first != second }
+  } by {
+    positions_tell_apart(a, @texts[a], b, @texts[b])
+  }
+
+  Names { texts: @texts, by_position: names }
+}
+
+pub spec fn Names.is_positioned(self, position: Size) -> Bool {
+  @texts.get(position) is some(text) and @name(position) == with_position(position, text)
 }
 
 pub spec fn Names.has(self, position: Size) -> Bool { @by_position.has(position) }

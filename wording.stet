@@ -30,7 +30,7 @@ pub fn describe<T>(report: Report<T>, show: fn(T) -> Text) -> Text {
     invariant has_lines(paragraphs.join("\n\n"), line_count(report.findings[..done], 0))
 
     names = Names.new(finding.positions, position => show(report.samples[position]))
-    paragraphs.push(counterexample(finding, names))
+    paragraphs.push(counterexample(finding, unambiguous_names(finding.calls, names)))
   }
 
   if not report.suspects.is_empty() { paragraphs.push(suspect_list(report, show)) }
@@ -48,6 +48,25 @@ fn summary<T>(report: Report<T>, show: fn(T) -> Text) -> Text {
   reason = if report.order == :weak { "tie without being equal" } else { "are unordered" }
   names = Names.new([a, b], position => show(report.samples[position]))
   "{verdict}, since {names.of(a)} and {names.of(b)} {reason}."
+}
+
+// A comma in a value can hide where an argument ends. If that makes two calls read alike, every
+// sample gets its position.
+fn unambiguous_names(calls: [Call], take names: Names) -> Names {
+  claim are_unambiguous(calls, result)
+
+  questions = calls.map(call => question(call, names))
+  if Set.of(questions).size == calls.size { return names }
+  positioned = names.with_all_positions()
+  prove every first in calls {
+    every second in calls {
+      if asked(first, positioned) == asked(second, positioned) { is_same_call(first, second) }
+    }
+  } by {
+    positions_tell_calls_apart(first, second, positioned)
+  }
+
+  positioned
 }
 
 // This is given no samples, so it can only write them by their names.
@@ -128,10 +147,31 @@ fn call_line(call: Call, names: Names) -> Text {
   claim is_one_line(result)
   claim result == written(call, names)
 
+  reply = match call {
+    :equal(_, _, answer) => "{answer}"
+    :compare(_, _, answer) => "{answer.name}"
+    :hash(_, answer) => "{answer}"
+  }
+
+  "{question(call, names)} is {reply}"
+}
+
+fn question(call: Call, names: Names) -> Text {
+  claim is_one_line(result)
+  claim result == asked(call, names)
+  claim arguments(call).all(position => names.has(position))
+
   match call {
-    :equal(a, b, answer) => "equal({names.of(a)}, {names.of(b)}) is {answer}"
-    :compare(a, b, answer) => "compare({names.of(a)}, {names.of(b)}) is {answer.name}"
-    :hash(a, answer) => "hash({names.of(a)}) is {answer}"
+    :equal(a, b, _) => "equal({names.of(a)}, {names.of(b)})"
+    :compare(a, b, _) => "compare({names.of(a)}, {names.of(b)})"
+    :hash(a, _) => "hash({names.of(a)})"
+  }
+}
+
+spec fn arguments(call: Call) -> [Size] {
+  match call {
+    :equal(a, b, _) | :compare(a, b, _) => [a, b]
+    :hash(a, _) => [a]
   }
 }
 

@@ -9,17 +9,6 @@ pub proof fn joined_on_one_line(pieces: [Text], separator: Str) {
   if pieces.size > 1 { joined_on_one_line(pieces[..pieces.size - 1], separator) }
 }
 
-spec fn with_position(position: Int, text: [u8]) -> [u8] {
-  "#" + signed_decimal(position) + " " + text
-}
-
-// Each sample is called by its own text, with or without its own position.
-spec fn are_names_for(texts: Map<Size, Text>, names: Map<Size, Text>) -> Bool {
-  (every position, _ in names { texts.has(position) }) and every position, text in texts {
-    names.get(position) is some(name) and (name == text or name == with_position(position, text))
-  }
-}
-
 spec fn is_shortest_first(texts: Map<Size, Text>, order: [Size]) -> Bool {
   (every position in order { texts.has(position) })
     and (every position, _ in texts { order.has(position) })
@@ -80,4 +69,12 @@ proof fn positions_tell_apart(a: Size, first: [u8], b: Size, second: [u8]) {
   // Different positions print differently, and the space keeps each apart from its text.
   distinct_ints_print_differently(a, b)
   joined_parts_match("#" + signed_decimal(a), first, ' ', "#" + signed_decimal(b), second)
+}
+
+// Whatever follows a name that has its position, it can't pass for another such name.
+pub proof fn position_is_read_first(names: Names, a: Size, after_a: [u8], b: Size, after_b: [u8]) {
+  require names.is_positioned(a), names.is_positioned(b)
+  claim a == b or names.name(a) + after_a != names.name(b) + after_b
+
+  positions_tell_apart(a, names.texts[a] + after_a, b, names.texts[b] + after_b)
 }

@@ -24,6 +24,12 @@ fn main() {
   cycle_lines = ring.describe(_ => "\n").split_text("\n\n")[2].lines()
   if Set.of(cycle_lines[2..]).size != size { panic("the ring's samples weren't told apart") }
 
+  // They still do if the samples are `a`, `a, a` and so on, and many pairs join into one text.
+  commas = ring.describe(n => "a" + ", a".repeat(if n % 2 == 0 { n / 2 } else { size - 1 - n / 2 }))
+  if Set.of(commas.split_text("\n\n")[2].lines()[2..]).size != size {
+    panic("the ring's calls weren't told apart")
+  }
+
   // One sample ties with all the rest, and so is in a violation with any two of them.
   report = check((a, b) => if a == 500 or b == 500 { :tied } else { Ordering.of(a, b) })
   worst = report.suspects[0]
