@@ -131,3 +131,35 @@ test "calls that would read alike get positions even if they have one answer" {
     "    compare(#2 a, b, #0 a) is less",
   ]
 }
+
+fn ascii_only(text: Str) -> List<u8> { text.bytes.filter(byte => byte < 128) }
+
+test "Unicode's line separator is escaped" {
+  samples: List<Text> = ["ab", "a\u{2028}b"]
+  report = laws.check(
+    samples,
+    (a, b) => ascii_only(a) == ascii_only(b),
+    (a, b) => Ordering.of(ascii_only(a), ascii_only(b)),
+    a => u64(a.char_count()),
+  )
+
+  expect "{report}".lines()[4..7]
+    == [`    equal(ab, "a\u{2028}b") is true`, `    hash(ab) is 2`, `    hash("a\u{2028}b") is 3`]
+}
+
+fn text_when_sorted_by_ascii(take samples: List<Text>) -> Text {
+  "{laws.check(samples, (a, b) => a == b, (a, b) => Ordering.of(ascii_only(a), ascii_only(b)), _ => 0)}"
+}
+
+test "Unicode's controls are escaped in the first line" {
+  expect text_when_sorted_by_ascii(["a\u{85}", "a\u{202e}"])
+    == `Checked 2 samples and found 0 broken laws. The order is weak, since "a\u{85}" and "a\u{202e}" tie without being equal.`
+}
+
+test "the characters beside the control characters are written as they are" {
+  beside = "\u{a0}\u{2027}\u{202f}\u{2065}\u{206a}"
+  samples: List<Text> = [beside, "\u{7f}\u{80}\u{9f}\u{2066}\u{2069}"]
+  escaped = `"\x7f\u{80}\u{9f}\u{2066}\u{2069}"`
+  expect "{laws.check(samples, (a, b) => a == b, (_, _) => :tied, _ => 0)}"
+    == "Checked 2 samples and found 0 broken laws. The order is weak, since {beside} and {escaped} tie without being equal."
+}
