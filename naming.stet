@@ -1,9 +1,21 @@
 // How the report writes a sample, so that its reader can tell which one is meant.
 part proofs/naming
 
-// The text has no line feed, carriage return or other control character.
+// These can break a line, turn it round, or give a terminal a command.
+spec fn is_control_code(code: Int) -> Bool {
+  code < 32 or 127 <= code <= 0x9f or 0x2028 <= code <= 0x202e or 0x2066 <= code <= 0x2069
+}
+
+// The byte is inside a character, or begins a whole one that isn't a control character.
+pub spec fn is_harmless_at(text: [u8], at: Int) -> Bool {
+  require 0 <= at < text.size
+
+  0x80 <= text[at] < 0xc0 or (utf8_whole(text, at) and not is_control_code(utf8_point(text, at)))
+}
+
+// The text has no line feed, line separator or other control character.
 pub spec fn is_one_line(text: [u8]) -> Bool {
-  every byte in text { byte >= 32 and byte != 127 }
+  every at in 0..text.size { is_harmless_at(text, at) }
 }
 
 // A reader can see where the text begins and ends.

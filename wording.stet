@@ -11,7 +11,7 @@ const max_suspects_shown = 5
 // Line feeds cut the text into this many lines, and it has no other control characters.
 pub spec fn has_lines(text: [u8], count: Int) -> Bool {
   text.count_of('\n') == count - 1
-    and every byte in text { byte == '\n' or (byte >= 32 and byte != 127) }
+    and every at in 0..text.size { text[at] == '\n' or naming.is_harmless_at(text, at) }
 }
 
 // How many lines a report has. No sample's text has a say in it.

@@ -10,7 +10,15 @@ const escapes: List<(Char, Text)> = [
   ('\\', `\\`),
 ]
 
-fn is_control(byte: u8) -> Bool { byte <= 31 or byte == 127 }
+const controls: List<(Int, Int)> = [
+  (0, 31),
+  (127, 127),
+  (0x80, 0x9f),
+  (0x2028, 0x202e),
+  (0x2066, 0x2069),
+]
+
+fn is_control(char: Char) -> Bool { controls.any(((first, last)) => first <= Int(char) <= last) }
 
 // Returns the text that stands between the quotes, or none if it isn't escaped as it should be.
 fn unquote(written: Str) -> Text? {
@@ -29,16 +37,27 @@ fn first_char(escaped: Str) -> (Char, Int)? {
     if escaped.starts_with(escape) { return (char, 2) }
   }
 
-  if escaped[0] == '"' or is_control(escaped[0]) { return none }
-  if escaped[0] != '\\' { return try escaped.bytes.decode_char(0) }
+  if escaped.strip_prefix(`\u{`) is some(rest) {
+    digits = rest.cut('}').0
+    char = try Char.of(try u32.of(try digits.parse_digits(16)))
+    if digits == rest or digits != digits.lower_ascii() or digits[0] == '0' { return none }
+    return if is_control(char) and Int(char) > 127 { (char, 4 + digits.size) } else { none }
+  }
+
+  (first, size) = try escaped.bytes.decode_char(0)
+  if first == '"' or is_control(first) { return none }
+  if first != '\\' { return (first, size) }
   digits = try (try escaped.strip_prefix(`\x`)).slice(0, 2)
   code = try u8.of(try digits.parse_digits(16))
-  if digits != digits.lower_ascii() or not is_control(code) or code is 9 | 10 | 13 { return none }
+  if digits != digits.lower_ascii() or code is not 0..=31 | 127 or code is 9 | 10 | 13 {
+    return none
+  }
+
   (Char(code), 4)
 }
 
 fn reads_as(written: Str, text: Str) -> Bool {
-  is_plain = text != "" and text.trim_chars(" ") == text and not text.bytes.any(is_control)
+  is_plain = text != "" and text.trim_chars(" ") == text and not text.chars.any(is_control)
   if is_plain { written == text } else { unquote(written) is some(found) and found == text }
 }
 
@@ -229,7 +248,9 @@ fn expect_reads_back(text: Str) {
 test "any text stays on its line, and can be read back" (text: Text) { expect_reads_back(text) }
 
 test "any character can be read back, wherever it stands" {
-  for code in List.filled_by(256, i => i) + [0x2028, 0x3000, 0x1f600] {
+  for code in List.filled_by(256, i => i)
+      + List.filled_by(256, i => 0x2000 + i)
+      + [0x3000, 0xfeff, 0x12028, 0x1f600] {
     char = Char.of(u32(code)) else panic("it's a character")
     for text in ["{char}", "{char}a", "a{char}", "a{char}a", " {char}"] { expect_reads_back(text) }
   }
