@@ -2,7 +2,6 @@
 
 ## Open questions about the spec
 - **What if a position in front makes one sample read like another?** With the texts `0`, `0` and `#0 0`, the first becomes `#0 0`, just like the third. Samples that aren't alike are meant to get no position, but rule 7 comes first, so here the third is written `#2 #0 0`.
-- **Do Unicode's own line separators (U+0085, U+2028 and U+2029) break a line?** Here they don't count, since only codes 0 to 31 and 127 are to be escaped. A viewer that starts a new line at them, as Python's `splitlines` does, will show such a value on two. Unicode's other controls, such as U+009B and U+202E, aren't escaped either. They could all be quoted and escaped, at the cost of a longer rule.
 - **Should a value that begins with a double quote be quoted?** An empty text and a text of two quote marks, as in JSON, are both written `""`. Within one counterexample they get positions, but if it holds only one of them, its reader may try the wrong value again. Here such a value is written as it is, since it isn't among those that are to be quoted. Quoting it, as `"\"\""`, would settle which is meant.
 
 ## Rules that must always hold
@@ -12,8 +11,9 @@
 4. Unequal values that share a hash are never treated as a fault.
 5. My order is called total, weak or partial only if it is so on all my samples, and broken only if it's none of those.
 6. The samples that are blamed most are those in the most violations, whatever order I list them in.
-7. Two different samples in one counterexample are never written alike, and no value breaks a line of the report.
+7. Two different samples in one counterexample are never written alike.
 8. Two different calls in one counterexample never read alike.
+9. No value breaks a line of the report, or puts a control character into it. README.md lists those.
 
 ## Other rules
 - With no samples, nothing is broken and the order is total.

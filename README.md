@@ -74,11 +74,13 @@ A violation is a set of different samples that breaks a law, however they're arr
 
 ## How values are written
 These rules also apply to the text that your own `show` returns.
-- A value whose text is empty, begins or ends with a space, or holds a control character (codes 0 to 31, and 127) is written between double quotes, as in `hash("a\n")`. Inside them, the escapes are `\n`, `\r`, `\t`, `\"` and `\\`, and `\x` with two lower-case hex digits for any other control character. All other values are written as they are.
+- A value whose text is empty, begins or ends with a space, or holds a control character is written between double quotes, as in `hash("a\n")`. All other values are written as they are.
+- The control characters are codes 0 to 31 and 127, U+0080 to U+009F, U+2028 to U+202E, and U+2066 to U+2069. That's the whole list, so every other character is written as it is, even one that can't be seen.
+- Inside the quotes, the escapes are `\n`, `\r`, `\t`, `\"` and `\\`. Any other control character up to 127 is `\x` with two lower-case hex digits. One above that has its code in lower-case hex with no leading zeros, as in `\u{85}` and `\u{2028}`.
 - If different samples of one counterexample would then be written alike, each of those gets its position in front, as in `equal(#0 0, #1 0)` for the floats 0.0 and -0.0. So do the two samples that the first line names.
 - If two different calls of one counterexample would then read alike up to their closing parenthesis, every sample of that counterexample gets its position in front, once, as in `equal(#0 a, #1 a, a)` and `equal(#1 a, a, #0 a)`. A comma by itself is no reason for quotes or positions.
 
-Values can still look alike to the eye in other ways, such as similar letters or invisible characters outside ASCII. A comma in a value can hide where an argument ends, and a value that has quotes of its own can pass for one that was quoted. The positions settle it: a counterexample's are on its `At` line, and the first line's are in `limiting_pair`.
+Values can still look alike to the eye in other ways, such as similar letters or invisible characters that aren't on that list. A comma in a value can hide where an argument ends, and a value that has quotes of its own can pass for one that was quoted. The positions settle it: a counterexample's are on its `At` line, and the first line's are in `limiting_pair`.
 
 ## What's proved
 About the findings:
@@ -99,7 +101,7 @@ About the counts:
 - Listing the samples in another order changes no law's count, and no sample's.
 
 About the text, whatever `show` returns:
-- No value adds a line feed or another control character (codes 0 to 31, and 127), so the number of lines depends only on the findings and the number of suspects. That doesn't cover Unicode's own line separators and controls, such as U+2028, which are written as they are.
+- No value adds a line feed or any other of the control characters that are listed above, so the number of lines depends only on the findings and the number of suspects.
 - The different samples of one counterexample, or of the first line, get different names. No name is empty, or begins or ends with a space.
 - A counterexample's paragraph has a line for each call, with each argument by its own name and then the answer.
 - Two different calls of one counterexample never read alike up to their closing parenthesis.

@@ -33,13 +33,17 @@ pub fn legible(text: Str) -> Text {
   }
 
   has_clear_ends = not (text.is_empty() or text.starts_with(" ") or text.ends_with(" "))
-  if has_clear_ends and not text.bytes.any(byte => is_control(byte)) { return text }
+  proof one_line_by_characters(text)
+  prove is_one_line(text) == not text.char_list().any(is_control)
+  if has_clear_ends and not text.chars.any(char => is_control(char)) { return text }
   pieces = text.chars.map(escaped)
   proof joined_on_one_line(pieces, "")
   "\"{pieces.join("")}\""
 }
 
-fn is_control(code: Int) -> Bool { code is 0..=31 | 127 }
+fn is_control(char: Char) -> Bool {
+  Int(char) is 0..=31 | 127..=0x9f | 0x2028..=0x202e | 0x2066..=0x2069
+}
 
 fn escaped(char: Char) -> Text {
   claim is_one_line(result)
@@ -50,7 +54,9 @@ fn escaped(char: Char) -> Text {
     '\t' => `\t`
     '"' => `\"`
     '\\' => `\\`
-    else => if is_control(Int(char)) { "\\x{Int(char).hex(2)}" } else { "{char}" }
+    _ if not is_control(char) => "{char}"
+    _ if Int(char) <= 127 => "\\x{Int(char).hex(2)}"
+    else => "\\u\{{Int(char).hex(1)}}"
   }
 }
 

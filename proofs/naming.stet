@@ -1,6 +1,28 @@
 // Why names stay on their lines, and come out different.
 part of naming
 
+// Looking at each byte comes to the same as looking at each character.
+proof fn one_line_by_characters(text: [u8]) {
+  require is_utf8(text)
+  decreases text.size
+  claim is_one_line(text) == every code in utf8_chars(text) { not is_control_code(code) }
+
+  if text.size == 0 { return }
+  utf8_rest(text)
+  width = utf8_width(text[0])
+  rest = text[width..]
+  one_line_by_characters(rest)
+  prove utf8_chars(text) == [utf8_point(text, 0)] + utf8_chars(rest)
+  prove every at in 0..rest.size { is_harmless_at(rest, at) == is_harmless_at(text, width + at) }
+  prove every at in width..text.size {
+    is_harmless_at(rest, at - width) == is_harmless_at(text, at)
+  }
+
+  prove every at in 1..width { is_harmless_at(text, at) }
+  prove is_harmless_at(text, 0) == not is_control_code(utf8_point(text, 0))
+  prove is_one_line(text) == (is_harmless_at(text, 0) and is_one_line(rest))
+}
+
 pub proof fn joined_on_one_line(pieces: [Text], separator: Str) {
   require is_one_line(separator), every piece in pieces { is_one_line(piece) }
   decreases pieces.size
