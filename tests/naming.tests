@@ -163,3 +163,39 @@ test "the characters beside the control characters are written as they are" {
   expect "{laws.check(samples, (a, b) => a == b, (_, _) => :tied, _ => 0)}"
     == "Checked 2 samples and found 0 broken laws. The order is weak, since {beside} and {escaped} tie without being equal."
 }
+
+fn text_when_unquoted(take samples: List<Text>) -> Text {
+  report = laws.check(
+    samples,
+    (a, b) => a.trim_chars(`"`) == b.trim_chars(`"`),
+    (a, b) => Ordering.of(a.trim_chars(`"`), b.trim_chars(`"`)),
+    a => u64(a.char_count()),
+  )
+
+  "{report}"
+}
+
+test "a text of two quote marks isn't written like an empty one" {
+  expect text_when_unquoted(["", `""`]).lines()[4..] == [
+    `    equal("", "\"\"") is true`,
+    `    hash("") is 0`,
+    `    hash("\"\"") is 2`,
+    "",
+    "In the most violations:",
+    `  #0 "" is in 1`,
+    `  #1 "\"\"" is in 1`,
+  ]
+}
+
+test "a text of two quote marks is quoted even if no empty one is mentioned" {
+  report =
+    laws.check([0, 1], (a, b) => a == b, (a, b) => if a == b { :tied } else { :unordered }, _ => 0)
+  expect report
+    .describe(i => if i == 0 { "a" } else { `""` })
+    .ends_with(`since a and "\"\"" are unordered.`)
+}
+
+test "a double quote is only a reason for quotes at the start" {
+  expect text_when_unquoted([`5"`, `"5"`]).lines()[4..7]
+    == [`    equal(5", "\"5\"") is true`, `    hash(5") is 2`, `    hash("\"5\"") is 3`]
+}
