@@ -23,10 +23,41 @@ pub spec fn is_legible(text: [u8]) -> Bool {
   is_one_line(text) and text.size > 0 and text[0] != ' ' and text[text.size - 1] != ' '
 }
 
+// The characters that a reader takes a written value for, knowing nothing else about it.
+pub spec fn read_back(written: [u8]) -> [Int] {
+  is_quoted = written.size >= 2 and written[0] == '"'
+  if is_quoted { unescaped(written[1..written.size - 1]) } else { utf8_chars(written) }
+}
+
+spec fn unescaped(text: [u8]) -> [Int] {
+  decreases text.size
+
+  (code, size) = first_character(text) else return []
+  [code] + unescaped(text[size..])
+}
+
+// Reads one character or escape, and returns its code and how many bytes it takes.
+spec fn first_character(text: [u8]) -> (Int, Int)? {
+  claim if result is some((_, size)) { 1 <= size <= text.size }
+
+  if text.size == 0 or not utf8_whole(text, 0) { return none }
+  if text[0] != '\\' { return (utf8_point(text, 0), utf8_width(text[0])) }
+  match try text.get(1) {
+    'n' => (10, 2)
+    'r' => (13, 2)
+    't' => (9, 2)
+    '"' | '\\' => (Int(text[1]), 2)
+    'x' if text.size >= 4 => (value_of_digits(text[2..4], 16), 4)
+    'u' if text.find('}') is some(end) and end > 3 => (value_of_digits(text[3..end], 16), end + 1)
+    else => none
+  }
+}
+
 // Returns a value's text, in quotes if it would be hard to see or could break a line without them.
 pub fn legible(text: Str) -> Text {
   claim is_legible(result)
-  claim if is_legible(text) {
+  claim read_back(result) == utf8_chars(text)
+  claim if is_legible(text) and text[0] != '"' {
     result == text
   } else {
     result.starts_with(`"`) and result.ends_with(`"`)
@@ -39,6 +70,12 @@ pub fn legible(text: Str) -> Text {
   pieces = text.chars.map(escaped)
   proof joined_on_one_line(pieces, "")
   "\"{pieces.join("")}\""
+}
+
+pub proof fn stands_for_one_text(a: Str, b: Str) {
+  claim if legible(a) == legible(b) { a == b }
+
+  utf8_back(a, b)
 }
 
 fn is_control(char: Char) -> Bool {

@@ -56,10 +56,18 @@ fn first_char(escaped: Str) -> (Char, Int)? {
   (Char(code), 4)
 }
 
-fn reads_as(written: Str, text: Str) -> Bool {
-  is_plain = text != "" and text.trim_chars(" ") == text and not text.chars.any(is_control)
-  if is_plain { written == text } else { unquote(written) is some(found) and found == text }
+// Returns the one text that a written value stands for, or none if no text is written that way.
+fn read_back(written: Str) -> Text? {
+  is_quoted = written.starts_with(`"`)
+  text: Text = if is_quoted { try unquote(written) } else { copy written }
+  is_plain = text != ""
+    and text.trim_chars(" ") == text
+    and not text.starts_with(`"`)
+    and not text.chars.any(is_control)
+  if is_quoted == is_plain { none } else { text }
 }
+
+fn reads_as(written: Str, text: Str) -> Bool { read_back(written) is some(found) and found == text }
 
 // The samples are their own positions, and each is shown as its text. Between them, these reports
 // name samples in every way that there is: alone, in a pair, a triple or a cycle, in the first
