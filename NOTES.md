@@ -2,7 +2,6 @@
 
 ## Open questions about the spec
 - **What if a position in front makes one sample read like another?** With the texts `0`, `0` and `#0 0`, the first becomes `#0 0`, just like the third. Samples that aren't alike are meant to get no position, but rule 7 comes first, so here the third is written `#2 #0 0`.
-- **Should a value that begins with a double quote be quoted?** An empty text and a text of two quote marks, as in JSON, are both written `""`. Within one counterexample they get positions, but if it holds only one of them, its reader may try the wrong value again. Here such a value is written as it is, since it isn't among those that are to be quoted. Quoting it, as `"\"\""`, would settle which is meant.
 
 ## Rules that must always hold
 1. Every counterexample breaks the law that it names when I call my functions on it again.
@@ -14,6 +13,7 @@
 7. Two different samples in one counterexample are never written alike.
 8. Two different calls in one counterexample never read alike.
 9. No value breaks a line of the report, or puts a control character into it. README.md lists those.
+10. A value's written form, apart from any position in front, stands for only one text.
 
 ## Other rules
 - With no samples, nothing is broken and the order is total.

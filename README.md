@@ -74,13 +74,13 @@ A violation is a set of different samples that breaks a law, however they're arr
 
 ## How values are written
 These rules also apply to the text that your own `show` returns.
-- A value whose text is empty, begins or ends with a space, or holds a control character is written between double quotes, as in `hash("a\n")`. All other values are written as they are.
+- A value whose text is empty, begins or ends with a space, begins with a double quote, or holds a control character is written between double quotes, as in `hash("a\n")`. All other values are written as they are, even with a double quote further in.
 - The control characters are codes 0 to 31 and 127, U+0080 to U+009F, U+2028 to U+202E, and U+2066 to U+2069. That's the whole list, so every other character is written as it is, even one that can't be seen.
 - Inside the quotes, the escapes are `\n`, `\r`, `\t`, `\"` and `\\`. Any other control character up to 127 is `\x` with two lower-case hex digits. One above that has its code in lower-case hex with no leading zeros, as in `\u{85}` and `\u{2028}`.
 - If different samples of one counterexample would then be written alike, each of those gets its position in front, as in `equal(#0 0, #1 0)` for the floats 0.0 and -0.0. So do the two samples that the first line names.
 - If two different calls of one counterexample would then read alike up to their closing parenthesis, every sample of that counterexample gets its position in front, once, as in `equal(#0 a, #1 a, a)` and `equal(#1 a, a, #0 a)`. A comma by itself is no reason for quotes or positions.
 
-Values can still look alike to the eye in other ways, such as similar letters or invisible characters that aren't on that list. A comma in a value can hide where an argument ends, and a value that has quotes of its own can pass for one that was quoted. The positions settle it: a counterexample's are on its `At` line, and the first line's are in `limiting_pair`.
+Values can still look alike to the eye in other ways, such as similar letters or invisible characters that aren't on that list. A comma in a value can hide where an argument ends, as ` and ` can in the first line, and a value such as `#0 0` can pass for one with a position in front. The positions settle it: a counterexample's are on its `At` line, and the first line's are in `limiting_pair`.
 
 ## What's proved
 About the findings:
@@ -102,6 +102,7 @@ About the counts:
 
 About the text, whatever `show` returns:
 - No value adds a line feed or any other of the control characters that are listed above, so the number of lines depends only on the findings and the number of suspects.
+- A text's written form, with any quotes and escapes, reads back as that text, so no other text is written the same way. That each mention uses this form is only tested.
 - The different samples of one counterexample, or of the first line, get different names. No name is empty, or begins or ends with a space.
 - A counterexample's paragraph has a line for each call, with each argument by its own name and then the answer.
 - Two different calls of one counterexample never read alike up to their closing parenthesis.
@@ -110,7 +111,7 @@ The proofs are checked for Int samples with any three functions and any pure `sh
 
 ## What's only tested
 - That a check never panics unless your functions do. Indexes, lookups and counters are checked at run time where they aren't proved. The tests compare reports with a slow model, and go up to 1,000 samples.
-- That a name is made from the right sample's text, that its escapes can be read back, that it has a position only when it needs one, and that the first line and the list of suspects put each value in its place. The tests read drawn texts back from reports.
+- That a name is the written form of the right sample's text, that its escapes are spelled just as above, that it has a position only when it needs one, and that the first line and the list of suspects put each value in its place. The tests read drawn texts back from reports.
 - That a counterexample's samples all get their positions only if its calls would read alike without them. The tests compare drawn calls with a slow model.
 - That the text gives the report's own verdict, counts and positions, with its paragraphs in order. The tests read them back from drawn reports.
 - The rest of the text, by examples. Each law has one, for its statement and the order of its calls.

@@ -53,7 +53,12 @@ spec fn first_character(text: [u8]) -> (Int, Int)? {
   }
 }
 
-// Returns a value's text, in quotes if it would be hard to see or could break a line without them.
+spec fn is_spelling_of(piece: [u8], code: Int) -> Bool {
+  first_character(piece) is some((found, size)) and found == code and size == piece.size
+}
+
+// Returns a value's text, in quotes if it would otherwise be hard to see, break a line, or pass for
+// another that's quoted.
 pub fn legible(text: Str) -> Text {
   claim is_legible(result)
   claim read_back(result) == utf8_chars(text)
@@ -66,9 +71,14 @@ pub fn legible(text: Str) -> Text {
   has_clear_ends = not (text.is_empty() or text.starts_with(" ") or text.ends_with(" "))
   proof one_line_by_characters(text)
   prove is_one_line(text) == not text.char_list().any(is_control)
-  if has_clear_ends and not text.chars.any(char => is_control(char)) { return text }
+  if has_clear_ends and not text.starts_with(`"`) and not text.chars.any(char => is_control(char)) {
+    return text
+  }
+
   pieces = text.chars.map(escaped)
   proof joined_on_one_line(pieces, "")
+  proof pieces_read_back(pieces, utf8_chars(text), "")
+  prove unescaped(pieces.join("")) == utf8_chars(text)
   "\"{pieces.join("")}\""
 }
 
@@ -84,6 +94,7 @@ fn is_control(char: Char) -> Bool {
 
 fn escaped(char: Char) -> Text {
   claim is_one_line(result)
+  claim is_spelling_of(result, Int(char))
 
   match char {
     '\n' => `\n`

@@ -31,6 +31,26 @@ pub proof fn joined_on_one_line(pieces: [Text], separator: Str) {
   if pieces.size > 1 { joined_on_one_line(pieces[..pieces.size - 1], separator) }
 }
 
+// Each piece ends by itself, so it's read in the same way whatever follows it.
+proof fn piece_reads_back(piece: [u8], code: Int, rest: [u8]) {
+  require is_spelling_of(piece, code)
+  claim unescaped(piece + rest) == [code] + unescaped(rest)
+
+  prove first_character(piece + rest) == first_character(piece)
+}
+
+proof fn pieces_read_back(pieces: [Text], codes: [Int], rest: [u8]) {
+  require pieces.size == codes.size, every i, piece in pieces { is_spelling_of(piece, codes[i]) }
+  decreases pieces.size
+  claim unescaped(pieces.join("") + rest) == codes + unescaped(rest)
+
+  if pieces.size == 0 { return }
+  last = pieces.size - 1
+  piece_reads_back(pieces[last], codes[last], rest)
+  pieces_read_back(pieces[..last], codes[..last], pieces[last] + rest)
+  prove pieces.join("") + rest == pieces[..last].join("") + (pieces[last] + rest)
+}
+
 spec fn is_shortest_first(texts: Map<Size, Text>, order: [Size]) -> Bool {
   (every position in order { texts.has(position) })
     and (every position, _ in texts { order.has(position) })
