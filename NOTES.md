@@ -1,7 +1,7 @@
 # Notes
 
 ## Open questions about the spec
-- **What if a position in front makes one sample read like another?** With the texts `0`, `0` and `#0 0`, the first becomes `#0 0`, just like the third. Samples that aren't alike are meant to get no position, but rule 7 comes first, so here the third is written `#2 #0 0`.
+None.
 
 ## Rules that must always hold
 1. Every counterexample breaks the law that it names when I call my functions on it again.
@@ -23,6 +23,7 @@
 - A counterexample never uses one sample twice. If a law could only be broken that way, the simpler law that's also broken is reported in its place.
 - A value that's listed twice is two samples.
 - If a sample ties with itself but doesn't equal itself, the first line may name it twice. It's one sample, so it gets no position.
+- A sample whose own text is another's new name gets its position too. With the texts `0`, `0` and `#0 0`, the third is written `#2 #0 0`.
 - A cycle is written from its earliest sample, in rising order.
 - A cycle has only `less` steps, and `a < a` and `a < b < a` count as cycles. A loop that needs a tie is reported under the law that it breaks, and a `greater` that isn't matched by a `less` breaks `compare_symmetric`.
 - Suspects with the same count are in the samples' order. The text lists the first five.
