@@ -78,7 +78,6 @@ pub fn legible(text: Str) -> Text {
   pieces = text.chars.map(escaped)
   proof joined_on_one_line(pieces, "")
   proof pieces_read_back(pieces, utf8_chars(text), "")
-  prove unescaped(pieces.join("")) == utf8_chars(text)
   "\"{pieces.join("")}\""
 }
 
@@ -136,11 +135,7 @@ pub fn Names.new(positions: [Size], text_at: fn(Size) -> Text) -> Names {
   claim every position in positions { result.has(position) }
 
   var texts = Map<Size, Text>()
-  for position in Set.of(positions) {
-    invariant every _, text in texts { is_legible(text) }
-
-    texts[position] = legible(text_at(position))
-  }
+  for position in Set.of(positions) { texts[position] = legible(text_at(position)) }
 
   Names { by_position: distinct_names(texts), texts }
 }

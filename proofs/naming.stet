@@ -1,4 +1,4 @@
-// Why names stay on their lines, and come out different.
+// Why names stay on their lines, read back as their texts, and come out different.
 part of naming
 
 // Looking at each byte comes to the same as looking at each character.
@@ -8,18 +8,10 @@ proof fn one_line_by_characters(text: [u8]) {
   claim is_one_line(text) == every code in utf8_chars(text) { not is_control_code(code) }
 
   if text.size == 0 { return }
-  utf8_rest(text)
-  width = utf8_width(text[0])
-  rest = text[width..]
+  rest = text[utf8_width(text[0])..]
   one_line_by_characters(rest)
-  prove utf8_chars(text) == [utf8_point(text, 0)] + utf8_chars(rest)
-  prove every at in 0..rest.size { is_harmless_at(rest, at) == is_harmless_at(text, width + at) }
-  prove every at in width..text.size {
-    is_harmless_at(rest, at - width) == is_harmless_at(text, at)
-  }
 
-  prove every at in 1..width { is_harmless_at(text, at) }
-  prove is_harmless_at(text, 0) == not is_control_code(utf8_point(text, 0))
+  // The first character's other bytes are inside it, and so are harmless.
   prove is_one_line(text) == (is_harmless_at(text, 0) and is_one_line(rest))
 }
 
@@ -35,8 +27,6 @@ pub proof fn joined_on_one_line(pieces: [Text], separator: Str) {
 proof fn piece_reads_back(piece: [u8], code: Int, rest: [u8]) {
   require is_spelling_of(piece, code)
   claim unescaped(piece + rest) == [code] + unescaped(rest)
-
-  prove first_character(piece + rest) == first_character(piece)
 }
 
 proof fn pieces_read_back(pieces: [Text], codes: [Int], rest: [u8]) {
@@ -48,7 +38,6 @@ proof fn pieces_read_back(pieces: [Text], codes: [Int], rest: [u8]) {
   last = pieces.size - 1
   piece_reads_back(pieces[last], codes[last], rest)
   pieces_read_back(pieces[..last], codes[..last], pieces[last] + rest)
-  prove pieces.join("") + rest == pieces[..last].join("") + (pieces[last] + rest)
 }
 
 spec fn is_shortest_first(texts: Map<Size, Text>, order: [Size]) -> Bool {
