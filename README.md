@@ -112,7 +112,7 @@ The proofs are checked for Int samples with any three functions and any pure `sh
 ## What's only tested
 - That a check never panics unless your functions do. Indexes, lookups and counters are checked at run time where they aren't proved. The tests compare reports with a slow model, and go up to 1,000 samples.
 - That a name is the written form of the right sample's text, that its escapes are spelled just as above, that it has a position only when it needs one, and that the first line and the list of suspects put each value in its place. The tests read drawn texts back from reports.
-- That a counterexample's samples all get their positions only if its calls would read alike without them. The tests compare drawn calls with a slow model.
+- That it's just when two of its calls would read alike that a counterexample's samples all get their positions, once each. The tests compare drawn calls with a slow model.
 - That the text gives the report's own verdict, counts and positions, with its paragraphs in order. The tests read them back from drawn reports.
 - The rest of the text, by examples. Each law has one, for its statement and the order of its calls.
 - That a report with findings always has suspects, and that `objections` gives the whole text when it isn't empty.
