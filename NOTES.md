@@ -12,8 +12,11 @@ None.
 6. The samples that are blamed most are those in the most violations, whatever order I list them in.
 7. Two different samples in one counterexample are never written alike.
 8. Two different calls in one counterexample never read alike.
-9. No value breaks a line of the report, or puts a control character into it. README.md lists those.
+9. No value breaks a line of a report or of a sifting's text, or puts a control character into it. README.md lists those.
 10. A value's written form, apart from any position in front, stands for only one text.
+11. The samples that sifting keeps, checked by themselves, meet the kind of order that I need.
+12. No sample is set aside needlessly. Its reason holds it and otherwise only kept samples, and breaks the named law when I call my functions again.
+13. If my samples already meet that kind, none is set aside.
 
 ## Other rules
 - With no samples, nothing is broken and the order is total.
@@ -27,3 +30,7 @@ None.
 - A cycle is written from its earliest sample, in rising order.
 - A cycle has only `less` steps, and `a < a` and `a < b < a` count as cycles. A loop that needs a tie is reported under the law that it breaks, and a `greater` that isn't matched by a `less` breaks `compare_symmetric`.
 - Suspects with the same count are in the samples' order. The text lists the first five.
+- Samples that break two laws together are two conflicts, as they're two violations in the report.
+- A cycle is never a conflict or a reason, since a shortest one holds a violation of an earlier law.
+- A reason is found after the putting back, so it may hold a sample that was put back, and needn't be a conflict for which its sample was chosen.
+- A sifting's text writes numbers as the report does. Counts in the first line and the headings have commas, as in `1,200`, while positions and `and 1195 more` have none.
