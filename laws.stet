@@ -8,6 +8,7 @@ import ./blame
 import ./definitions
 import ./evidence
 import ./kinds
+import ./needs
 import ./ordering
 import ./search
 import ./textbook
@@ -15,6 +16,7 @@ import ./violations
 import ./wording
 
 pub type Law = definitions.Law
+pub type SiftingLaw = needs.SiftingLaw
 pub type Shape = definitions.Shape
 pub type Ordering = ordering.Ordering
 pub type OrderKind = kinds.OrderKind
