@@ -166,8 +166,9 @@ fn count_thirds(answers: Answers, law: Law, a: Size, b: Size, edit blame: [Int])
   count
 }
 
-fn some_arrangement_breaks(answers: Answers, law: Law, a: Size, b: Size, c: Size) -> Bool {
-  require law.shape == :triple and c < b < a < answers.size
+pub fn some_arrangement_breaks(answers: Answers, law: Law, a: Size, b: Size, c: Size) -> Bool {
+  require law.shape == :triple and a != b and a != c and b != c
+  require a < answers.size and b < answers.size and c < answers.size
   claim result == counts.is_violation(answers, law, [a, b, c])
 
   proof counts.triple_arrangements(answers, law, a, b, c)
