@@ -62,6 +62,6 @@ pub fn calls_for(answers: Answers, law: Law, positions: [Size]) -> List<Call> {
   }
 }
 
-fn equal(answers: Answers, a: Size, b: Size) -> Call { :equal(a, b, answers.equal(a, b)) }
-fn compare(answers: Answers, a: Size, b: Size) -> Call { :compare(a, b, answers.compare(a, b)) }
+pub fn equal(answers: Answers, a: Size, b: Size) -> Call { :equal(a, b, answers.equal(a, b)) }
+pub fn compare(answers: Answers, a: Size, b: Size) -> Call { :compare(a, b, answers.compare(a, b)) }
 fn hash(answers: Answers, a: Size) -> Call { :hash(a, answers.hash(a)) }
