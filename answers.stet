@@ -35,6 +35,11 @@ pub fn Answers.tabulate<T>(
   }
 }
 
+// Returns the table that these samples would have by themselves.
+pub fn Answers.among(self, positions: [Size]) -> Answers {
+  Answers.tabulate(positions, (a, b) => @equal(a, b), (a, b) => @compare(a, b), a => @hash(a))
+}
+
 pub fn Answers.equal(self, a: Size, b: Size) -> Bool { @equalities[a][b] }
 pub fn Answers.compare(self, a: Size, b: Size) -> Ordering { @comparisons[a][b] }
 pub fn Answers.is_less(self, a: Size, b: Size) -> Bool { @compare(a, b) == :less }

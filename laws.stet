@@ -10,7 +10,9 @@ import ./evidence
 import ./kinds
 import ./needs
 import ./ordering
+import ./reasons
 import ./search
+import ./sieve
 import ./textbook
 import ./violations
 import ./wording
@@ -23,6 +25,8 @@ pub type OrderKind = kinds.OrderKind
 pub type Suspect = blame.Suspect
 pub type Finding = search.Finding
 pub type Call = evidence.Call
+pub type SetAside = sieve.SetAside
+pub type Reason = reasons.Reason
 
 pub type Report<T> {
   pub readonly samples: List<T>,
@@ -120,4 +124,40 @@ pub fn Report.objections<T: Shown>(self, weakest: OrderKind) -> Text {
   claim result.is_empty() == @meets(weakest)
 
   if @meets(weakest) { "" } else { "{self}" }
+}
+
+pub type Sifting<T> {
+  pub readonly samples: List<T>,
+  // The positions of the samples that are kept, in rising order.
+  pub readonly kept: List<Size>,
+  // The kind of order that the kept samples have. It may be stronger than the one that was needed.
+  pub readonly order: OrderKind,
+  // The samples that stay aside, in the order in which they were set aside.
+  pub readonly set_aside: List<SetAside>,
+}
+
+// Sets samples aside so that the rest meet this kind of order. It begins with those in the most
+// conflicts, which needn't give the fewest possible, or the true cause of a bug.
+pub fn sift<T>(
+  take samples: List<T>,
+  equal: pure fn(T, T) -> Bool,
+  compare: pure fn(T, T) -> Ordering,
+  hash: pure fn(T) -> u64,
+  weakest: OrderKind,
+) -> Sifting<T> {
+  answers = Answers.tabulate(samples, equal, compare, hash)
+  (kept, set_aside) = sieve.separate(answers, weakest)
+  (order, _) = kinds.classify_lawful(answers.among(kept))
+  Sifting { samples, kept, order, set_aside }
+}
+
+// Returns the values of the kept samples, in their own order.
+pub fn Sifting.kept_values<T: Copy>(self) -> List<T> { @kept.map(position => @samples[position]) }
+
+// Returns the value of a sample that stays aside.
+pub fn Sifting.value<T: Copy>(self, sample: SetAside) -> T { @samples[sample.position] }
+
+// Returns the values of a reason's counterexample.
+pub fn Sifting.values<T: Copy>(self, reason: Reason) -> List<T> {
+  reason.positions.map(position => @samples[position])
 }
