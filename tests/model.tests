@@ -3,20 +3,20 @@ import laws { Call, Finding, Law, OrderKind, Ordering, Report }
 import random
 
 // The values are the numbers from 0, and the functions look their answers up.
-data World { equal: List<List<Bool>>, compare: List<List<Ordering>>, hash: List<u64> }
+pub data World { equal: List<List<Bool>>, compare: List<List<Ordering>>, hash: List<u64> }
 
-fn World.values(self) -> List<Int> { List.filled_by(@hash.size, i => i) }
+pub fn World.values(self) -> List<Int> { List.filled_by(@hash.size, i => i) }
 
-fn World.check(self, take samples: List<Int>) -> Report<Int> {
+pub fn World.check(self, take samples: List<Int>) -> Report<Int> {
   laws.check(samples, (a, b) => @equal[a][b], (a, b) => @compare[a][b], a => @hash[a])
 }
 
-fn World.replay(self, law: Law, values: [Int]) -> Bool {
+pub fn World.replay(self, law: Law, values: [Int]) -> Bool {
   law.is_broken_by(values, (a, b) => @equal[a][b], (a, b) => @compare[a][b], a => @hash[a])
 }
 
 // Returns every list of this many different values.
-fn World.arrangements(self, size: Int) -> List<List<Int>> {
+pub fn World.arrangements(self, size: Int) -> List<List<Int>> {
   if size == 0 { return [[]] }
   @arrangements(size - 1).flat_map(start => {
     @values().filter(value => not start.has(value)).map(value => start + [value])
@@ -67,7 +67,7 @@ fn cycle_in(report: Report<Int>) -> List<Int>? { report.values(try report.findin
 fn World.is_at_most(self, a: Int, b: Int) -> Bool { @compare[a][b] is :less | :tied }
 
 // This goes by the textbook's definitions, and not by the package's laws.
-fn World.kind(self) -> OrderKind {
+pub fn World.kind(self) -> OrderKind {
   values = @values()
   pairs = values.flat_map(a => values.map(b => (a, b)))
   is_preorder = pairs.all(((a, b)) => {
@@ -88,7 +88,7 @@ fn World.kind(self) -> OrderKind {
   }
 }
 
-fn World.gives(self, call: Call) -> Bool {
+pub fn World.gives(self, call: Call) -> Bool {
   match call {
     :equal(a, b, answer) => @equal[a][b] == answer
     :compare(a, b, answer) => @compare[a][b] == answer
@@ -199,7 +199,7 @@ fn expect_model(world: World) {
 }
 
 // Returns a lawful world with a few wrong answers, since a wholly random one breaks every law.
-fn nearly_lawful(seed: u64) -> World {
+pub fn nearly_lawful(seed: u64) -> World {
   var rng = random.new(seed)
   base = rng.below(4)
   keys = List.filled_by(rng.below(8), _ => rng.below(8))

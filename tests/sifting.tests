@@ -69,6 +69,19 @@ test "a sample is put back once those that it conflicts with are aside" {
   }
 }
 
+test "of two that could be put back but not together, it's the more recent" {
+  // 21, 20, 31 and 10 are set aside in turn. 20 is put back, and so becomes the reason for 21.
+  sifting = sift_numbers(
+    [0, 41, 10, 31, 20, 21],
+    (a, b) => if a != b and (a - b).abs() < 15 { :unordered } else { Ordering.of(a, b) },
+    :weak,
+  )
+
+  expect sifting.kept_values() == [0, 41, 20]
+  expect reasons_in(sifting)
+    == [(5, :all_ordered, [4, 5]), (3, :all_ordered, [1, 3]), (2, :all_ordered, [0, 2])]
+}
+
 test "unordered values are kept if a partial order will do" {
   sifting = sift_numbers([1, 5, 2, 4, 3], unless_adjacent, each(:partial, :broken))
   expect sifting.kept == [0, 1, 2, 3, 4] and sifting.set_aside == [] and sifting.order == :partial

@@ -1,0 +1,154 @@
+// Compares sifting with a slow model, which lists every conflict and goes by the rules word for
+// word.
+import laws { Law, OrderKind, Ordering, Sifting, SiftingLaw }
+import random
+import ./model { World, nearly_lawful }
+
+fn sift(world: World, weakest: OrderKind) -> Sifting<Int> {
+  laws.sift(
+    world.values(),
+    (a, b) => world.equal[a][b],
+    (a, b) => world.compare[a][b],
+    a => world.hash[a],
+    weakest,
+  )
+}
+
+fn replay(world: World, law: SiftingLaw, values: [Int]) -> Bool {
+  law.is_broken_by(
+    values,
+    (a, b) => world.equal[a][b],
+    (a, b) => world.compare[a][b],
+    a => world.hash[a],
+  )
+}
+
+data Break { law: SiftingLaw, values: List<Int> }
+
+// Returns every counterexample of up to three values, by law and then with the earliest first. The
+// cycles are among them, so that a reason would be one if it ever had to be.
+fn breaks_in(world: World, weakest: OrderKind) -> List<Break> {
+  var needed = Law.all.map(law => SiftingLaw.checked(law))
+  if weakest == :weak { needed += [:all_ordered] }
+  if weakest == :total { needed += [:all_ordered, :ties_equal] }
+  candidates = world.arrangements(1) + world.arrangements(2) + world.arrangements(3)
+  needed.flat_map(law => {
+    candidates.filter(values => replay(world, law, values)).map(values => Break { law, values })
+  })
+}
+
+fn Break.is_among(self, samples: [Int]) -> Bool { @values.all(value => samples.has(value)) }
+
+// Returns the samples that stay aside, in the order in which they were set aside.
+fn model_aside(samples: [Int], breaks: [Break]) -> List<Int> {
+  counted = breaks.filter(each => each.law != :checked(:no_cycles))
+  conflicts = Set.of(counted.map(each => Break { ..each, values: each.values.sorted() })).keys()
+  var kept = copy samples, aside = List<Int>()
+  loop {
+    left = conflicts.filter(conflict => conflict.is_among(kept))
+    if left.is_empty() { break }
+    ranked = kept.sorted_by(sample => (left.count(conflict => conflict.values.has(sample)), sample))
+    worst = ranked[ranked.size - 1]
+    kept.retain(sample => sample != worst)
+    aside.push(worst)
+  }
+
+  for sample in aside.reversed() {
+    if not conflicts.any(conflict => conflict.is_among(kept + [sample])) { kept.push(sample) }
+  }
+
+  aside.filter(sample => not kept.has(sample))
+}
+
+fn expect_model(world: World, weakest: OrderKind) {
+  sifting = sift(world, weakest)
+  breaks = breaks_in(world, weakest)
+  aside = model_aside(world.values(), breaks)
+  kept = world.values().filter(sample => not aside.has(sample))
+  expect sifting.set_aside.map(sample => sifting.value(sample)) == aside
+  expect sifting.kept_values() == kept
+  for sample in sifting.set_aside {
+    reason = sample.reason
+    expect Break { law: reason.law, values: sifting.values(reason) } == breaks.first_where(each => {
+      each.values.has(sample.position) and each.is_among(kept + [sample.position])
+    })
+
+    expect reason.calls.all(call => world.gives(call))
+  }
+
+  // These ask the check, and not the model.
+  rest = world.check(kept)
+  expect rest.meets(weakest) and sifting.order == rest.order
+  expect aside.all(sample => not world.check(kept + [sample]).meets(weakest))
+  expect aside.is_empty() == world.check(world.values()).meets(weakest)
+}
+
+test "sifting every world of two values matches the model" {
+  weakest = each<OrderKind>(:total, :weak, :partial)
+  for code in 0..1 << 13 {
+    world = World {
+      equal: [0, 2].map(row => [0, 1].map(column => ((code >> (row + column)) & 1) == 1)),
+      compare: [4, 8].map(row => [0, 2].map(column => Ordering.all[(code >> (row + column)) & 3])),
+      hash: [0, u64(code >> 12)],
+    }
+
+    expect_model(world, weakest)
+  }
+}
+
+test "sifting nearly lawful worlds matches the model" {
+  weakest = each(OrderKind.all)
+  for seed in 0..400 { expect_model(nearly_lawful(u64(seed)), weakest) }
+}
+
+// Returns a world that keeps the laws about one or two values, and is random in all else. Most of
+// its samples are set aside for laws about three, and some of those are put back.
+fn tangled(seed: u64) -> World {
+  var rng = random.new(seed)
+  values = List.filled_by(4 + rng.below(7), i => i)
+  var world = World {
+    equal: values.map(a => values.map(b => a == b)),
+    compare: values.map(a => values.map(b => Ordering.of(a, b))),
+    hash: values.map(_ => 0),
+  }
+
+  for _ in 0..rng.below(3 * values.size) {
+    a = 1 + rng.below(values.size - 1)
+    b = rng.below(a)
+    answer = Ordering.all[rng.below(4)]
+    is_equal = answer == :tied and rng.below(3) > 0
+    world.compare[a][b] = answer
+    world.compare[b][a] = answer.reversed()
+    world.equal[a][b] = is_equal
+    world.equal[b][a] = is_equal
+  }
+
+  world
+}
+
+test "sifting tangled worlds matches the model" {
+  weakest = each(OrderKind.all)
+  for seed in 0..300 { expect_model(tangled(u64(seed)), weakest) }
+}
+
+// Returns a world of points on a line, in which neighbors are unordered or tie. Samples that were
+// set aside then often conflict only with each other, so it matters which is put back first.
+fn crowded(seed: u64) -> World {
+  var rng = random.new(seed)
+  points = List.filled_by(6 + rng.below(6), _ => rng.below(7))
+  nearby = if rng.below(4) == 0 { Ordering.tied } else { :unordered }
+  values = List.filled_by(points.size, i => i)
+  World {
+    equal: values.map(a => values.map(b => a == b)),
+    compare: values.map(a => values.map(b => {
+      gap = points[a] - points[b]
+      if a == b { Ordering.tied } else if gap.abs() <= 1 { nearby } else { Ordering.of_sign(gap) }
+    })),
+    hash: values.map(_ => 0),
+  }
+}
+
+test "sifting crowded worlds matches the model" {
+  weakest = each<OrderKind>(:total, :weak)
+  for seed in 0..1000 { expect_model(crowded(u64(seed)), weakest) }
+}
