@@ -161,3 +161,10 @@ pub fn Sifting.value<T: Copy>(self, sample: SetAside) -> T { @samples[sample.pos
 pub fn Sifting.values<T: Copy>(self, reason: Reason) -> List<T> {
   reason.positions.map(position => @samples[position])
 }
+
+// Puts the sifting into words, and calls `show` for each value that it mentions.
+pub fn Sifting.describe(self, show: fn(T) -> Text) -> Text { wording.describe_sifting(self, show) }
+
+pub Sifting<T: Shown> is Shown {
+  fn text(self) -> Text { @describe(value => "{value}") }
+}

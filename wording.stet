@@ -1,12 +1,13 @@
-// Puts a report into words.
+// Puts a report or a sifting into words.
 part proofs/wording
 
 import ./evidence { Call }
-import ./laws { Finding, Report }
+import ./laws { Finding, Report, SetAside, Sifting }
 import ./naming { Names, is_one_line }
+import ./needs
 
-// The text stays short, and the report's `suspects` has the rest.
-const max_suspects_shown = 5
+// The text stays short, and a report's `suspects` or a sifting's `set_aside` has the rest.
+const max_samples_listed = 5
 
 // Line feeds cut the text into this many lines, and it has no other control characters.
 pub spec fn has_lines(text: [u8], count: Int) -> Bool {
@@ -30,7 +31,14 @@ pub fn describe<T>(report: Report<T>, show: fn(T) -> Text) -> Text {
     invariant has_lines(paragraphs.join("\n\n"), line_count(report.findings[..done], 0))
 
     names = Names.new(finding.positions, position => show(report.samples[position]))
-    paragraphs.push(counterexample(finding, unambiguous_names(finding.calls, names)))
+    paragraphs.push(
+      paragraph(
+        [heading(finding)],
+        finding.positions,
+        finding.calls,
+        unambiguous_names(finding.calls, names),
+      )
+    )
   }
 
   if not report.suspects.is_empty() { paragraphs.push(suspect_list(report, show)) }
@@ -69,19 +77,24 @@ fn unambiguous_names(calls: [Call], take names: Names) -> Names {
   positioned
 }
 
-// This is given no samples, so it can only write them by their names.
-fn counterexample(finding: Finding, names: Names) -> Text {
-  proved require are_unambiguous(finding.calls, names)
-  claim has_lines(result, 2 + finding.calls.size)
-  claim result.bytes.parts('\n').size == 2 + finding.calls.size
-  claim every i, call in finding.calls {
-    result.bytes.parts('\n')[2 + i] == "    " + written(call, names)
+// Writes the opening lines, and then a counterexample. This is given no samples, so it can only
+// write them by their names.
+fn paragraph(opening: [Text], positions: [Size], calls: [Call], names: Names) -> Text {
+  proved require every line in opening { is_one_line(line) }
+  proved require are_unambiguous(calls, names)
+  claim has_lines(result, opening.size + 1 + calls.size)
+  claim result.bytes.parts('\n').size == opening.size + 1 + calls.size
+  claim every i, call in calls {
+    result.bytes.parts('\n')[opening.size + 1 + i] == "    " + written(call, names)
   }
 
-  var lines: List<Text> = [heading(finding), "  At {position_list(finding.positions)}:"]
-  for done, call in finding.calls {
-    invariant lines.size == 2 + done
-    invariant every i in 0..done { lines[2 + i] == "    " + written(finding.calls[i], names) }
+  var lines = copy opening
+  lines.push("  At {position_list(positions)}:")
+  for done, call in calls {
+    invariant lines.size == opening.size + 1 + done
+    invariant every i in 0..done {
+      lines[opening.size + 1 + i] == "    " + written(calls[i], names)
+    }
 
     lines.push("    {call_line(call, names)}")
   }
@@ -179,15 +192,48 @@ fn suspect_list<T>(report: Report<T>, show: fn(T) -> Text) -> Text {
   claim has_lines(result, 1 + min(report.suspects.size, 6))
 
   var lines: List<Text> = ["In the most violations:"]
-  for suspect in report.suspects.first_items(max_suspects_shown) {
+  for suspect in report.suspects.first_items(max_samples_listed) {
     value = naming.legible(show(report.samples[suspect.position]))
     lines.push("  #{suspect.position} {value} is in {suspect.violations.with_commas()}")
   }
 
-  if report.suspects.size > max_suspects_shown {
-    lines.push("  and {report.suspects.size - max_suspects_shown} more")
+  if report.suspects.size > max_samples_listed {
+    lines.push("  and {report.suspects.size - max_samples_listed} more")
   }
 
   proof joined_lines(lines)
   lines.join("\n")
+}
+
+pub fn describe_sifting<T>(sifting: Sifting<T>, show: fn(T) -> Text) -> Text {
+  count = sifting.set_aside.size.with_commas()
+  total = sifting.samples.size.with_noun("sample", "samples")
+  var paragraphs: List<Text> = [
+    "Set aside {count} of {total}. The order of the rest is {sifting.order.name}.",
+  ]
+  for law in needs.laws_for(:total) {
+    group = sifting.set_aside.filter(sample => sample.reason.law == law)
+    if group.is_empty() { continue }
+    paragraphs.push(group_paragraph(group, position => show(sifting.samples[position])))
+  }
+
+  paragraphs.join("\n\n")
+}
+
+// Lists the samples whose reasons have one law, and gives the reason of the first.
+fn group_paragraph(group: [SetAside], text_at: fn(Size) -> Text) -> Text {
+  require not group.is_empty()
+
+  reason = group[0].reason
+  var lines: List<Text> = [
+    "{reason.law.statement()} ({reason.law.name()}, {group.size.with_commas()} set aside).",
+  ]
+  for sample in group.first_items(max_samples_listed) {
+    lines.push("  #{sample.position} {naming.legible(text_at(sample.position))}")
+  }
+
+  if group.size > max_samples_listed { lines.push("  and {group.size - max_samples_listed} more") }
+
+  names = unambiguous_names(reason.calls, Names.new(reason.positions, text_at))
+  paragraph(lines, reason.positions, reason.calls, names)
 }

@@ -115,7 +115,7 @@ fn is_enough(finding: Finding) -> Bool {
   )
 }
 
-fn numbers_in(line: Str) -> List<Int> {
+pub fn numbers_in(line: Str) -> List<Int> {
   line.split_in(ascii_set(" #,:")).filter_map(word => word.to_int())
 }
 

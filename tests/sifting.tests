@@ -1,7 +1,7 @@
 // Sifts samples as a user of the package would.
 import laws { OrderKind, Ordering, Sifting, SiftingLaw }
 
-fn sift_numbers(
+pub fn sift_numbers(
   take samples: List<Int>,
   compare: pure fn(Int, Int) -> Ordering,
   weakest: OrderKind,
@@ -14,7 +14,7 @@ fn reasons_in<T>(sifting: Sifting<T>) -> List<(Size, SiftingLaw, List<Size>)> {
   sifting.set_aside.map(sample => (sample.position, sample.reason.law, sample.reason.positions))
 }
 
-fn compare_names(a: Str, b: Str) -> Ordering {
+pub fn compare_names(a: Str, b: Str) -> Ordering {
   if a.to_int() is some(x) and b.to_int() is some(y) { return Ordering.of(x, y) }
   Ordering.of(a, b)
 }
@@ -55,7 +55,7 @@ test "the kind that's needed decides which weight is set aside" {
   expect reasons_in(total) == [(2, :checked(:ties_alike), [1, 2, 3])]
 }
 
-fn unless_adjacent(a: Int, b: Int) -> Ordering {
+pub fn unless_adjacent(a: Int, b: Int) -> Ordering {
   if (a - b).abs() == 1 { :unordered } else { Ordering.of(a, b) }
 }
 

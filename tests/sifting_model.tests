@@ -2,7 +2,7 @@
 // word.
 import laws { Law, OrderKind, Ordering, Sifting, SiftingLaw }
 import random
-import ./model { World, nearly_lawful }
+import ./model { World, nearly_lawful, numbers_in }
 
 fn sift(world: World, weakest: OrderKind) -> Sifting<Int> {
   laws.sift(
@@ -23,16 +23,20 @@ fn replay(world: World, law: SiftingLaw, values: [Int]) -> Bool {
   )
 }
 
+fn laws_needed(weakest: OrderKind) -> List<SiftingLaw> {
+  var needed = Law.all.map(law => SiftingLaw.checked(law))
+  if weakest == :weak { needed += [:all_ordered] }
+  if weakest == :total { needed += [:all_ordered, :ties_equal] }
+  needed
+}
+
 data Break { law: SiftingLaw, values: List<Int> }
 
 // Returns every counterexample of up to three values, by law and then with the earliest first. The
 // cycles are among them, so that a reason would be one if it ever had to be.
 fn breaks_in(world: World, weakest: OrderKind) -> List<Break> {
-  var needed = Law.all.map(law => SiftingLaw.checked(law))
-  if weakest == :weak { needed += [:all_ordered] }
-  if weakest == :total { needed += [:all_ordered, :ties_equal] }
   candidates = world.arrangements(1) + world.arrangements(2) + world.arrangements(3)
-  needed.flat_map(law => {
+  laws_needed(weakest).flat_map(law => {
     candidates.filter(values => replay(world, law, values)).map(values => Break { law, values })
   })
 }
@@ -60,6 +64,29 @@ fn model_aside(samples: [Int], breaks: [Break]) -> List<Int> {
   aside.filter(sample => not kept.has(sample))
 }
 
+// The text gives the sifting's own counts, positions and reasons. Its samples have to be their own
+// positions.
+fn expect_faithful_text(sifting: Sifting<Int>) {
+  paragraphs = "{sifting}".split_text("\n\n").map(part => part.lines())
+  expect numbers_in(paragraphs[0][0]) == [sifting.set_aside.size, sifting.samples.size]
+  expect paragraphs[0][0].ends_with(" is {sifting.order.name}.")
+  groups = laws_needed(:total)
+    .map(law => sifting.set_aside.filter(sample => sample.reason.law == law))
+    .filter(group => not group.is_empty())
+  expect paragraphs.size == 1 + groups.size
+  for at, group in groups {
+    lines = paragraphs[at + 1]
+    reason = group[0].reason
+    var rows: List<List<Int>> =
+      group.first_items(5).map(sample => [sample.position, sample.position])
+    if group.size > 5 { rows.push([group.size - 5]) }
+    rows.push(sifting.values(reason))
+    expect lines[0].ends_with("({reason.law.name()}, {group.size} set aside).")
+    expect lines[1..1 + rows.size].map(line => numbers_in(line)) == rows
+    expect lines.size == 1 + rows.size + reason.calls.size
+  }
+}
+
 fn expect_model(world: World, weakest: OrderKind) {
   sifting = sift(world, weakest)
   breaks = breaks_in(world, weakest)
@@ -75,6 +102,8 @@ fn expect_model(world: World, weakest: OrderKind) {
 
     expect reason.calls.all(call => world.gives(call))
   }
+
+  expect_faithful_text(sifting)
 
   // These ask the check, and not the model.
   rest = world.check(kept)
