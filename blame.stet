@@ -166,7 +166,14 @@ fn count_thirds(answers: Answers, law: Law, a: Size, b: Size, edit blame: [Int])
   count
 }
 
-pub fn some_arrangement_breaks(answers: Answers, law: Law, a: Size, b: Size, c: Size) -> Bool {
+// Both the check and sifting call this for every triple. As a call, it would slow them by a tenth.
+pub inline fn some_arrangement_breaks(
+  answers: Answers,
+  law: Law,
+  a: Size,
+  b: Size,
+  c: Size,
+) -> Bool {
   require law.shape == :triple and a != b and a != c and b != c
   require a < answers.size and b < answers.size and c < answers.size
   claim result == counts.is_violation(answers, law, [a, b, c])
