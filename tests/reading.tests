@@ -1,5 +1,5 @@
 // Reads the values back from a report's text, as its reader would, whatever they're shown as.
-import laws { Call, Ordering, Report }
+import laws { Call, Ordering, Report, Sifting }
 import random
 
 const escapes: List<(Char, Text)> = [
@@ -175,6 +175,44 @@ test "any three awkward values can be told apart" {
     for b in awkward {
       for c in awkward {
         for report in reports { expect_readable(report, [a, b, c]) }
+      }
+    }
+  }
+}
+
+// Between them, these name samples alone, in a pair and in a triple.
+fn siftings_of_three() -> List<Sifting<Int>> {
+  [
+    laws.sift([0, 1, 2], (_, _) => false, Ordering.of, _ => 0, :total),
+    laws.sift([0, 1, 2], (a, b) => a == b, (_, _) => :tied, _ => 0, :total),
+    laws.sift([0, 1, 2], (a, b) => (a - b).abs() < 2, (_, _) => :tied, _ => 0, :weak),
+  ]
+}
+
+// All the sifting's reasons have to be of one law.
+fn expect_sifting_readable(sifting: Sifting<Int>, texts: [Text]) {
+  lines = sifting.describe(i => texts[i]).lines()
+  calls = sifting.set_aside[0].reason.calls
+  expect lines.size == 4 + sifting.set_aside.size + calls.size
+  for at, sample in sifting.set_aside {
+    expect reads_as(lines[3 + at].trim_prefix("  #{sample.position} "), texts[sample.position])
+  }
+
+  var mentions = List<(Size, Text)>()
+  for line, call in calls {
+    names = between(lines[lines.size - calls.size + line], "(", ") is ").split_text(", ")
+    for i, position in arguments(call) { mentions.push((position, names[i])) }
+  }
+
+  expect_told_apart(mentions, texts)
+}
+
+test "any three awkward values can be told apart in a sifting" {
+  siftings = siftings_of_three()
+  for a in awkward {
+    for b in awkward {
+      for c in awkward {
+        for sifting in siftings { expect_sifting_readable(sifting, [a, b, c]) }
       }
     }
   }
