@@ -163,8 +163,17 @@ pub fn Sifting.values<T: Copy>(self, reason: Reason) -> List<T> {
 }
 
 // Puts the sifting into words, and calls `show` for each value that it mentions.
-pub fn Sifting.describe(self, show: fn(T) -> Text) -> Text { wording.describe_sifting(self, show) }
+pub fn Sifting.describe(self, show: fn(T) -> Text) -> Text {
+  // No value breaks a line, whatever `show` returns.
+  claim wording.has_lines(result, wording.sifting_line_count(@set_aside, needs.laws_for(:total)))
+
+  wording.describe_sifting(self, show)
+}
 
 pub Sifting<T: Shown> is Shown {
-  fn text(self) -> Text { @describe(value => "{value}") }
+  fn text(self) -> Text {
+    claim wording.has_lines(result, wording.sifting_line_count(@set_aside, needs.laws_for(:total)))
+
+    @describe(value => "{value}")
+  }
 }

@@ -6,7 +6,8 @@ import ./counts
 import ./cycles
 import ./evidence
 import ./kinds
-import ./laws { Call, Law, OrderKind, Ordering, Report }
+import ./laws { Call, Law, OrderKind, Ordering, Report, Sifting }
+import ./needs
 import ./search
 import ./shuffling
 import ./textbook
@@ -243,6 +244,15 @@ pub fn described(report: Report<Int>, texts: Map<Int, Text>) -> Text {
   claim wording.has_lines(result, wording.line_count(report.findings, report.suspects.size))
 
   report.describe(value => texts.get(value) else "")
+}
+
+pub fn described_sifting(sifting: Sifting<Int>, texts: Map<Int, Text>) -> Text {
+  claim wording.has_lines(
+    result,
+    wording.sifting_line_count(sifting.set_aside, needs.laws_for(:total)),
+  )
+
+  sifting.describe(value => texts.get(value) else "")
 }
 
 spec fn is_table_of(answers: Answers, functions: Functions, samples: [Int]) -> Bool {

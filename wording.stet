@@ -4,7 +4,7 @@ part proofs/wording
 import ./evidence { Call }
 import ./laws { Finding, Report, SetAside, Sifting }
 import ./naming { Names, is_one_line }
-import ./needs
+import ./needs { SiftingLaw }
 
 // The text stays short, and a report's `suspects` or a sifting's `set_aside` has the rest.
 const max_samples_listed = 5
@@ -31,14 +31,8 @@ pub fn describe<T>(report: Report<T>, show: fn(T) -> Text) -> Text {
     invariant has_lines(paragraphs.join("\n\n"), line_count(report.findings[..done], 0))
 
     names = Names.new(finding.positions, position => show(report.samples[position]))
-    paragraphs.push(
-      paragraph(
-        [heading(finding)],
-        finding.positions,
-        finding.calls,
-        unambiguous_names(finding.calls, names),
-      )
-    )
+    clear_names = unambiguous_names(finding.calls, names)
+    paragraphs.push(paragraph([heading(finding)], finding.positions, finding.calls, clear_names))
   }
 
   if not report.suspects.is_empty() { paragraphs.push(suspect_list(report, show)) }
@@ -205,29 +199,58 @@ fn suspect_list<T>(report: Report<T>, show: fn(T) -> Text) -> Text {
   lines.join("\n")
 }
 
+// How many lines a sifting's text has, if it covers these laws. No sample's text has a say in it.
+pub spec fn sifting_line_count(set_aside: [SetAside], laws: [SiftingLaw]) -> Int {
+  1 + laws.sum(law => group_line_count(set_aside.filter(sample => sample.reason.law == law)))
+}
+
+// This includes the empty line in front.
+spec fn group_line_count(group: [SetAside]) -> Int {
+  if group.size == 0 { 0 } else { 3 + min(group.size, 6) + group[0].reason.calls.size }
+}
+
 pub fn describe_sifting<T>(sifting: Sifting<T>, show: fn(T) -> Text) -> Text {
-  count = sifting.set_aside.size.with_commas()
-  total = sifting.samples.size.with_noun("sample", "samples")
-  var paragraphs: List<Text> = [
-    "Set aside {count} of {total}. The order of the rest is {sifting.order.name}.",
-  ]
-  for law in needs.laws_for(:total) {
+  claim has_lines(result, sifting_line_count(sifting.set_aside, needs.laws_for(:total)))
+
+  laws = needs.laws_for(:total)
+  var paragraphs: List<Text> = [sifting_summary(sifting)]
+  for done, law in laws {
+    invariant has_lines(
+      paragraphs.join("\n\n"),
+      sifting_line_count(sifting.set_aside, laws[..done]),
+    )
+
     group = sifting.set_aside.filter(sample => sample.reason.law == law)
     if group.is_empty() { continue }
-    paragraphs.push(group_paragraph(group, position => show(sifting.samples[position])))
+    text = group_paragraph(group, position => show(sifting.samples[position]))
+    proof one_more_paragraph(
+      paragraphs,
+      sifting_line_count(sifting.set_aside, laws[..done]),
+      text,
+      group_line_count(group) - 1,
+    )
+    paragraphs.push(text)
   }
 
   paragraphs.join("\n\n")
 }
 
+fn sifting_summary<T>(sifting: Sifting<T>) -> Text {
+  claim is_one_line(result)
+
+  count = sifting.set_aside.size.with_commas()
+  total = sifting.samples.size.with_noun("sample", "samples")
+  "Set aside {count} of {total}. The order of the rest is {sifting.order.name}."
+}
+
 // Lists the samples whose reasons have one law, and gives the reason of the first.
 fn group_paragraph(group: [SetAside], text_at: fn(Size) -> Text) -> Text {
   require not group.is_empty()
+  claim has_lines(result, group_line_count(group) - 1)
 
   reason = group[0].reason
-  var lines: List<Text> = [
-    "{reason.law.statement()} ({reason.law.name()}, {group.size.with_commas()} set aside).",
-  ]
+  extent = "{group.size.with_commas()} set aside"
+  var lines: List<Text> = ["{reason.law.statement()} ({reason.law.name()}, {extent})."]
   for sample in group.first_items(max_samples_listed) {
     lines.push("  #{sample.position} {naming.legible(text_at(sample.position))}")
   }

@@ -11,6 +11,11 @@ proof fn joined_lines(lines: [Text]) {
   parts_join(lines[..lines.size - 1].join("\n"), '\n', lines[lines.size - 1])
 }
 
+proof fn one_more_paragraph(paragraphs: [Text], count: Int, text: Text, added: Int) {
+  require paragraphs.size > 0, has_lines(paragraphs.join("\n\n"), count), has_lines(text, added)
+  claim has_lines((paragraphs + [text]).join("\n\n"), count + 1 + added)
+}
+
 proof fn positions_tell_calls_apart(first: Call, second: Call, names: Names) {
   require every position in arguments(first) + arguments(second) { names.is_positioned(position) }
   claim if asked(first, names) == asked(second, names) { is_same_call(first, second) }
