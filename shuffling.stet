@@ -2,6 +2,8 @@
 import ./answers { Answers }
 import ./counts { includes, is_violation, tally }
 import ./definitions { Law }
+import ./needs { SiftingLaw }
+import ./tallies { any_sample_can_go_first, are_same_set, tally_among }
 
 // The list has each position once, in any order.
 pub spec fn are_all_positions(sources: [Int], size: Int) -> Bool {
@@ -54,7 +56,7 @@ proof fn tally_stays(answers: Answers, shuffled: Answers, sources: [Int], law: L
   tally_by_sources(answers, shuffled, sources, law, member, [], [], answers.size)
   prove every x in 0..answers.size { range_list(0, answers.size).has(x) }
 
-  any_order_will_do(answers, law, source, [], sources, range_list(0, answers.size))
+  any_order_will_do(answers, :checked(law), source, [], sources, range_list(0, answers.size))
   tally_in_order(answers, law, source, [], answers.size)
 }
 
@@ -62,22 +64,10 @@ spec fn source_of(sources: [Int], member: Int?) -> Int? {
   if member is some(position) { sources.get(position) } else { none }
 }
 
-// This is `tally`, for samples that are taken in any order.
-spec fn tally_among(answers: Answers, law: Law, member: Int?, chosen: [Int], rest: [Int]) -> Int {
-  decreases rest.size
-
-  if rest.size == 0 {
-    return Int(is_violation(answers, law, chosen) and includes(chosen, member))
-  }
-
-  tally_among(answers, law, member, chosen, rest[..rest.size - 1])
-    + tally_among(answers, law, member, chosen + [rest[rest.size - 1]], rest[..rest.size - 1])
-}
-
 proof fn tally_in_order(answers: Answers, law: Law, member: Int?, chosen: [Int], end: Size) {
   decreases end
   claim tally(answers, law, member, chosen, end)
-    == tally_among(answers, law, member, chosen, range_list(0, end))
+    == tally_among(answers, :checked(law), member, chosen, range_list(0, end))
 
   if end > 0 {
     tally_in_order(answers, law, member, chosen, end - 1)
@@ -100,7 +90,7 @@ proof fn tally_by_sources(
   require are_moved(sources, chosen, moved), every position in chosen { end <= position }
   decreases end
   claim tally(shuffled, law, member, chosen, end)
-    == tally_among(answers, law, source_of(sources, member), moved, sources[..end])
+    == tally_among(answers, :checked(law), source_of(sources, member), moved, sources[..end])
 
   if end == 0 {
     violation_stays(answers, shuffled, sources, law, chosen, moved)
@@ -152,13 +142,9 @@ proof fn violation_stays(
   }
 }
 
-spec fn are_same_set(a: [Int], b: [Int]) -> Bool {
-  a.size == b.size and (every x in a { b.has(x) }) and every x in b { a.has(x) }
-}
-
 proof fn any_order_will_do(
   answers: Answers,
-  law: Law,
+  law: SiftingLaw,
   member: Int?,
   chosen: [Int],
   rest: [Int],
@@ -180,56 +166,5 @@ proof fn any_order_will_do(
       rest[..rest.size - 1],
       other.without(at),
     )
-  }
-}
-
-proof fn any_sample_can_go_first(
-  answers: Answers,
-  law: Law,
-  member: Int?,
-  chosen: [Int],
-  rest: [Int],
-  at: Int,
-) {
-  require 0 <= at < rest.size
-  decreases rest.size
-  claim tally_among(answers, law, member, chosen, rest)
-    == tally_among(answers, law, member, chosen, rest.without(at))
-      + tally_among(answers, law, member, chosen + [rest[at]], rest.without(at))
-
-  last = rest[rest.size - 1]
-  others = rest[..rest.size - 1]
-  if at < others.size {
-    any_sample_can_go_first(answers, law, member, chosen, others, at)
-    any_sample_can_go_first(answers, law, member, chosen + [last], others, at)
-    chosen_is_a_set(
-      answers,
-      law,
-      member,
-      chosen + [last] + [rest[at]],
-      chosen + [rest[at]] + [last],
-      others.without(at),
-    )
-  }
-}
-
-proof fn chosen_is_a_set(
-  answers: Answers,
-  law: Law,
-  member: Int?,
-  chosen: [Int],
-  other: [Int],
-  rest: [Int],
-) {
-  require are_same_set(chosen, other)
-  decreases rest.size
-  claim tally_among(answers, law, member, chosen, rest)
-    == tally_among(answers, law, member, other, rest)
-
-  if rest.last() is some(last) {
-    chosen_is_a_set(answers, law, member, chosen, other, rest[..rest.size - 1])
-    chosen_is_a_set(answers, law, member, chosen + [last], other + [last], rest[..rest.size - 1])
-  } else {
-    prove is_violation(answers, law, chosen) == is_violation(answers, law, other)
   }
 }
