@@ -45,9 +45,35 @@ pub fn SiftingLaw.is_broken_by<T>(
   }
 }
 
-// Returns, in order, the laws that samples have to keep to meet this kind of order. Cycles are left
-// out, since a shortest one always holds a violation of an earlier law.
+// Whether samples are tried against the law, if this kind of order is needed. Cycles are left out,
+// since a shortest one always holds a violation of an earlier law.
+pub spec fn is_needed(law: SiftingLaw, weakest: OrderKind) -> Bool {
+  match law {
+    :checked(checked) => checked != :no_cycles
+    :all_ordered => weakest is :weak | :total
+    :ties_equal => weakest == :total
+  }
+}
+
+// The law's place in the order of them all.
+pub spec fn rank(law: SiftingLaw) -> Int {
+  match law {
+    :checked(checked) => Int(checked)
+    :all_ordered => Law.all.size
+    :ties_equal => Law.all.size + 1
+  }
+}
+
+pub spec fn are_in_order(laws: [SiftingLaw]) -> Bool {
+  every j in 0..laws.size {
+    every i in 0..j { rank(laws[i]) < rank(laws[j]) }
+  }
+}
+
 pub fn laws_for(weakest: OrderKind) -> List<SiftingLaw> {
+  claim every law: SiftingLaw { result.has(law) == is_needed(law, weakest) }
+  claim are_in_order(result)
+
   var laws = Law.all.filter(law => law != :no_cycles).map(law => SiftingLaw.checked(law))
   if weakest is :weak | :total { laws.push(:all_ordered) }
   if weakest == :total { laws.push(:ties_equal) }

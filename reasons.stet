@@ -1,9 +1,11 @@
 // Finds why a sample can't join those that are kept.
 import ./answers { Answers }
 import ./conflicts
+import ./cycles { comes_no_later }
 import ./definitions { Law }
 import ./evidence { Call }
 import ./needs { SiftingLaw }
+import ./tallies
 import ./violations
 
 // A law that a sample breaks, alone or with samples that are kept, and a counterexample to it.
@@ -15,10 +17,74 @@ pub data Reason {
   calls: List<Call>,
 }
 
+// These samples break the law, and they're this sample and otherwise only some of the others.
+pub spec fn accuses(
+  answers: Answers,
+  law: SiftingLaw,
+  positions: [Size],
+  sample: Size,
+  others: [Size],
+) -> Bool {
+  tallies.breaks(answers, law, positions)
+    and positions.has(sample)
+    and every position in positions { position == sample or others.has(position) }
+}
+
+pub spec fn is_clear(answers: Answers, law: SiftingLaw, sample: Size, others: [Size]) -> Bool {
+  every positions: List<Size> { not accuses(answers, law, positions, sample, others) }
+}
+
+// It's the earliest counterexample that accuses the sample, or none if there isn't one.
+pub spec fn is_earliest(
+  answers: Answers,
+  law: SiftingLaw,
+  found: List<Size>?,
+  sample: Size,
+  others: [Size],
+) -> Bool {
+  if found is some(positions) {
+    accuses(answers, law, positions, sample, others) and every other: List<Size> {
+      if accuses(answers, law, other, sample, others) { comes_no_later(positions, other) }
+    }
+  } else {
+    is_clear(answers, law, sample, others)
+  }
+}
+
+// The calls are true, and any functions at all that gave these answers would break the law.
+pub spec fn are_evidence(
+  answers: Answers,
+  law: SiftingLaw,
+  positions: [Size],
+  calls: [Call],
+) -> Bool {
+  (every call in calls {
+    evidence.is_about(call, positions) and evidence.gives(answers, call)
+  })
+    and every other: Answers {
+      if calls.all(call => evidence.gives(other, call)) { tallies.breaks(other, law, positions) }
+    }
+}
+
 // Returns the earliest counterexample that holds the sample, for the first law that has one. It's
 // drawn from `among`, which is in rising order and has the sample in it.
 pub fn first_reason(answers: Answers, laws: [SiftingLaw], sample: Size, among: [Size]) -> Reason? {
-  for law in laws {
+  proved require needs.are_in_order(laws) and not laws.has(:checked(:no_cycles))
+  proved require conflicts.is_rising(answers.size, among) and among.has(sample)
+  claim if result is some(reason) {
+    laws.has(reason.law)
+      and is_earliest(answers, reason.law, reason.positions, sample, among)
+      and are_evidence(answers, reason.law, reason.positions, reason.calls)
+  }
+
+  claim every law in laws {
+    is_clear(answers, law, sample, among)
+      or (result is some(reason) and needs.rank(reason.law) <= needs.rank(law))
+  }
+
+  for done, law in laws {
+    invariant every i in 0..done { is_clear(answers, laws[i], sample, among) }
+
     positions = counterexample(answers, law, sample, among) else continue
     return Reason { law, positions, calls: calls_for(answers, law, positions) }
   }
@@ -27,6 +93,10 @@ pub fn first_reason(answers: Answers, laws: [SiftingLaw], sample: Size, among: [
 }
 
 fn counterexample(answers: Answers, law: SiftingLaw, sample: Size, among: [Size]) -> List<Size>? {
+  proved require law != :checked(:no_cycles)
+  proved require conflicts.is_rising(answers.size, among) and among.has(sample)
+  claim is_earliest(answers, law, result, sample, among)
+
   match law {
     :checked(checked) if checked.shape == :single => if violations.single_breaks(
       answers, checked, sample,
@@ -41,7 +111,15 @@ fn counterexample(answers: Answers, law: SiftingLaw, sample: Size, among: [Size]
 }
 
 fn first_pair(answers: Answers, law: SiftingLaw, sample: Size, among: [Size]) -> List<Size>? {
-  for a in among {
+  proved require law.shape() == :pair
+  proved require conflicts.is_rising(answers.size, among) and among.has(sample)
+  claim is_earliest(answers, law, result, sample, among)
+
+  for done, a in among {
+    invariant every other: List<Size> {
+      if accuses(answers, law, other, sample, among) { not among[..done].has(other[0]) }
+    }
+
     if a != sample {
       if conflicts.pair_breaks(answers, law, a, sample) { return [a, sample] }
     } else if among.first_where(b => conflicts.pair_breaks(answers, law, a, b)) is some(b) {
@@ -53,8 +131,22 @@ fn first_pair(answers: Answers, law: SiftingLaw, sample: Size, among: [Size]) ->
 }
 
 fn first_triple(answers: Answers, law: Law, sample: Size, among: [Size]) -> List<Size>? {
-  for a in among {
-    for b in among {
+  proved require law.shape == :triple
+  proved require conflicts.is_rising(answers.size, among) and among.has(sample)
+  claim is_earliest(answers, :checked(law), result, sample, among)
+
+  for i, a in among {
+    invariant every other: List<Size> {
+      if accuses(answers, :checked(law), other, sample, among) { not among[..i].has(other[0]) }
+    }
+
+    for j, b in among {
+      invariant every other: List<Size> {
+        if accuses(answers, :checked(law), other, sample, among) and other[0] == a {
+          not among[..j].has(other[1])
+        }
+      }
+
       // If neither of the first two is the sample, the third has to be.
       if a != sample and b != sample {
         if violations.triple_breaks(answers, law, a, b, sample) { return [a, b, sample] }
@@ -68,6 +160,8 @@ fn first_triple(answers: Answers, law: Law, sample: Size, among: [Size]) -> List
 }
 
 fn calls_for(answers: Answers, law: SiftingLaw, positions: [Size]) -> List<Call> {
+  claim if tallies.breaks(answers, law, positions) { are_evidence(answers, law, positions, result) }
+
   match (law, positions) {
     (:checked(checked), _) => evidence.calls_for(answers, checked, positions)
     (:all_ordered, [a, b]) => [evidence.compare(answers, a, b)]
