@@ -13,6 +13,13 @@ import ./violations
 // cubic time, which the check only spends on one that's broken, so sifting has to skip the rest
 // too.
 pub fn laws_at_stake(answers: Answers, laws: [SiftingLaw]) -> List<SiftingLaw> {
+  claim every law in result { laws.has(law) }
+  claim every law in laws {
+    result.has(law) or every positions: List<Size> { not tallies.breaks(answers, law, positions) }
+  }
+
+  claim if needs.are_in_order(laws) { needs.are_in_order(result) }
+
   laws.filter(law => match law {
     :checked(checked) => violations.counterexample(answers, checked) is not none
     :all_ordered | :ties_equal => true

@@ -66,30 +66,55 @@ pub spec fn are_evidence(
     }
 }
 
-// Returns the earliest counterexample that holds the sample, for the first law that has one. It's
-// drawn from `among`, which is in rising order and has the sample in it.
-pub fn first_reason(answers: Answers, laws: [SiftingLaw], sample: Size, among: [Size]) -> Reason? {
+// Returns the earliest counterexample that holds the sample and otherwise only kept ones, for the
+// first law that has one.
+pub fn first_reason(answers: Answers, laws: [SiftingLaw], sample: Size, kept: [Size]) -> Reason? {
   proved require needs.are_in_order(laws) and not laws.has(:checked(:no_cycles))
-  proved require conflicts.is_rising(answers.size, among) and among.has(sample)
+  proved require conflicts.is_rising(answers.size, kept)
+    and sample < answers.size
+    and not kept.has(sample)
   claim if result is some(reason) {
     laws.has(reason.law)
-      and is_earliest(answers, reason.law, reason.positions, sample, among)
+      and is_earliest(answers, reason.law, reason.positions, sample, kept)
       and are_evidence(answers, reason.law, reason.positions, reason.calls)
   }
 
   claim every law in laws {
-    is_clear(answers, law, sample, among)
+    is_clear(answers, law, sample, kept)
       or (result is some(reason) and needs.rank(reason.law) <= needs.rank(law))
   }
 
+  among = joined(kept, sample)
+  prove every law: SiftingLaw, positions: List<Size> {
+    accuses(answers, law, positions, sample, among)
+      == accuses(answers, law, positions, sample, kept)
+  }
+
   for done, law in laws {
-    invariant every i in 0..done { is_clear(answers, laws[i], sample, among) }
+    invariant every i in 0..done { is_clear(answers, laws[i], sample, kept) }
 
     positions = counterexample(answers, law, sample, among) else continue
     return Reason { law, positions, calls: calls_for(answers, law, positions) }
   }
 
   none
+}
+
+// Returns the kept samples with one more, in rising order.
+pub fn joined(kept: [Size], sample: Size) -> List<Size> {
+  claim every position: Size {
+    result.has(position) == (position == sample or kept.has(position))
+  }
+
+  claim every size: Int {
+    if conflicts.is_rising(size, kept) and sample < size and not kept.has(sample) {
+      conflicts.is_rising(size, result)
+    }
+  }
+
+  var among = copy kept
+  among.insert(kept.partition_point(position => position < sample), sample)
+  among
 }
 
 fn counterexample(answers: Answers, law: SiftingLaw, sample: Size, among: [Size]) -> List<Size>? {

@@ -4,7 +4,8 @@ import ./ordering { Ordering }
 // The samples are the numbers from 0 to 5, and the order has to be total.
 fn reason_for(sample: Size, among: [Size], compare: pure fn(Int, Int) -> Ordering) -> Reason? {
   answers = Answers.tabulate([0, 1, 2, 3, 4, 5], (a, b) => a == b, compare, _ => 0)
-  first_reason(answers, needs.laws_for(:total), sample, among)
+  kept = among.filter(other => other != sample)
+  first_reason(answers, needs.laws_for(:total), sample, kept)
 }
 
 fn in_a_ring(a: Int, b: Int) -> Ordering {

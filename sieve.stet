@@ -1,42 +1,88 @@
 // Decides which samples are kept, and why each of the others stays aside.
 import ./answers { Answers }
-import ./conflicts
+import ./conflicts { is_rising, is_split }
+import ./cycles
 import ./kinds { OrderKind }
 import ./needs { SiftingLaw }
-import ./reasons { Reason }
+import ./reasons { Reason, accuses }
+import ./tallies { are_free }
 
 // A sample that stays aside.
 pub data SetAside { position: Size, reason: Reason }
 
+// None of the kept samples break a law that this kind of order needs, alone or together.
+pub spec fn are_sound(answers: Answers, weakest: OrderKind, kept: [Size]) -> Bool {
+  every law: SiftingLaw, positions: List<Size> {
+    if needs.is_needed(law, weakest) and tallies.breaks(answers, law, positions) {
+      not positions.all(position => kept.has(position))
+    }
+  }
+}
+
+// The reason is the first needed law that the sample breaks, alone or with kept samples, and the
+// earliest such counterexample.
+pub spec fn has_first_reason(
+  answers: Answers,
+  weakest: OrderKind,
+  kept: [Size],
+  sample: SetAside,
+) -> Bool {
+  reason = sample.reason
+  needs.is_needed(reason.law, weakest)
+    and accuses(answers, reason.law, reason.positions, sample.position, kept)
+    and reasons.are_evidence(answers, reason.law, reason.positions, reason.calls)
+    and every law: SiftingLaw, positions: List<Size> {
+      if needs.is_needed(law, weakest) and accuses(answers, law, positions, sample.position, kept) {
+        needs.rank(reason.law) < needs.rank(law)
+          or (reason.law == law and cycles.comes_no_later(reason.positions, positions))
+      }
+    }
+}
+
 // Returns the samples that are kept, in their own order, and the others as they were set aside.
 pub fn separate(answers: Answers, weakest: OrderKind) -> (List<Size>, List<SetAside>) {
+  claim is_split(answers.size, result.0, result.1.map(sample => sample.position))
+  claim are_sound(answers, weakest, result.0)
+  claim every sample in result.1 { has_first_reason(answers, weakest, result.0, sample) }
+
   laws = conflicts.laws_at_stake(answers, needs.laws_for(weakest))
   var (kept, aside) = conflicts.remove_all(answers, laws)
   put_back(answers, laws, edit kept, edit aside)
 
   // The reasons are found last, since a sample that was put back later may give an earlier one.
-  set_aside = aside.map(position => {
-    reason = reasons.first_reason(answers, laws, position, joined(kept, position))
-      else panic("the conflict that kept it aside is still there")
-    SetAside { position, reason }
-  })
+  var set_aside = List<SetAside>()
+  for done, position in aside {
+    invariant set_aside.map(sample => sample.position) == aside[..done]
+    invariant every sample in set_aside { has_first_reason(answers, weakest, kept, sample) }
+
+    reason = reasons.first_reason(answers, laws, position, kept) else {
+      prove false  // The kept samples have only grown since this one was refused.
+      panic("the sample has no reason to stay aside")
+    }
+
+    set_aside.push(SetAside { position, reason })
+  }
 
   (kept, set_aside)
 }
 
 // Puts back each sample that makes no conflict with those kept by then, the most recent first.
 fn put_back(answers: Answers, laws: [SiftingLaw], edit kept: List<Size>, edit aside: List<Size>) {
+  proved require needs.are_in_order(laws) and not laws.has(:checked(:no_cycles))
+  proved require is_split(answers.size, kept, aside) and are_free(answers, laws, kept)
+  claim is_split(answers.size, kept, aside) and are_free(answers, laws, kept)
+  claim every sample in aside { not can_join(answers, laws, sample, kept) }
+
   for at in reverse 0..aside.size {
-    among = joined(kept, aside[at])
-    if reasons.first_reason(answers, laws, aside[at], among) is not none { continue }
-    kept = among
-    _ = aside.remove(at)
+    invariant at <= aside.size and is_split(answers.size, kept, aside)
+    invariant are_free(answers, laws, kept)
+    invariant every i in at..aside.size { not can_join(answers, laws, aside[i], kept) }
+
+    if reasons.first_reason(answers, laws, aside[at], kept) is not none { continue }
+    kept = reasons.joined(kept, aside.remove(at))
   }
 }
 
-// Returns the kept samples with one more, in rising order.
-fn joined(kept: [Size], sample: Size) -> List<Size> {
-  var among = copy kept
-  among.insert(kept.partition_point(position => position < sample), sample)
-  among
+spec fn can_join(answers: Answers, laws: [SiftingLaw], sample: Size, kept: [Size]) -> Bool {
+  every law in laws { reasons.is_clear(answers, law, sample, kept) }
 }
