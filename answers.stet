@@ -35,8 +35,23 @@ pub fn Answers.tabulate<T>(
   }
 }
 
+// The second table is about the first one's samples at these positions.
+pub spec fn is_part(whole: Answers, section: Answers, positions: [Size]) -> Bool {
+  section.size == positions.size
+    and (every position in positions { position < whole.size })
+    and every a in 0..section.size {
+      section.hash(a) == whole.hash(positions[a]) and every b in 0..section.size {
+        section.equal(a, b) == whole.equal(positions[a], positions[b])
+          and section.compare(a, b) == whole.compare(positions[a], positions[b])
+      }
+    }
+}
+
 // Returns the table that these samples would have by themselves.
 pub fn Answers.among(self, positions: [Size]) -> Answers {
+  proved require every position in positions { position < @size }
+  claim is_part(self, result, positions)
+
   Answers.tabulate(positions, (a, b) => @equal(a, b), (a, b) => @compare(a, b), a => @hash(a))
 }
 

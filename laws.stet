@@ -3,8 +3,9 @@
 
 pub module
 
-import ./answers { Answers }
+import ./answers { Answers, is_part, same_answers_make_one_table }
 import ./blame
+import ./conflicts
 import ./definitions
 import ./evidence
 import ./kinds
@@ -145,20 +146,53 @@ pub fn sift<T>(
   hash: pure fn(T) -> u64,
   weakest: OrderKind,
 ) -> Sifting<T> {
+  spec given = Answers.tabulate(old samples, equal, compare, hash)
+
+  claim identical(result.samples, old samples)
+  claim conflicts.is_split(given.size, result.kept, result.set_aside.map(sample => sample.position))
+  claim every sample in result.set_aside {
+    sieve.has_first_reason(given, weakest, result.kept, sample)
+  }
+
+  claim if textbook.meets(given, weakest) { result.set_aside.is_empty() }
+
+  // The kept samples are judged by the table that they would have by themselves.
+  claim every rest: Answers {
+    if is_part(given, rest, result.kept) {
+      textbook.meets(rest, weakest) and result.order == textbook.kind_of(rest)
+    }
+  }
+
   answers = Answers.tabulate(samples, equal, compare, hash)
   (kept, set_aside) = sieve.separate(answers, weakest)
-  (order, _) = kinds.classify_lawful(answers.among(kept))
+  kept_answers = answers.among(kept)
+  proof sieve.sound_samples_meet(answers, kept_answers, weakest, kept)
+  prove every rest: Answers {
+    if is_part(answers, rest, kept) { identical(rest, kept_answers) }
+  } by {
+    same_answers_make_one_table(rest, kept_answers)
+  }
+
+  (order, _) = kinds.classify_lawful(kept_answers)
   Sifting { samples, kept, order, set_aside }
 }
 
 // Returns the values of the kept samples, in their own order.
-pub fn Sifting.kept_values<T: Copy>(self) -> List<T> { @kept.map(position => @samples[position]) }
+pub fn Sifting.kept_values<T: Copy>(self) -> List<T> {
+  claim result.size == @kept.size
+  claim every i, position in @kept { identical(result[i], @samples[position]) }
+
+  @kept.map(position => @samples[position])
+}
 
 // Returns the value of a sample that stays aside.
 pub fn Sifting.value<T: Copy>(self, sample: SetAside) -> T { @samples[sample.position] }
 
 // Returns the values of a reason's counterexample.
 pub fn Sifting.values<T: Copy>(self, reason: Reason) -> List<T> {
+  claim result.size == reason.positions.size
+  claim every i, position in reason.positions { identical(result[i], @samples[position]) }
+
   reason.positions.map(position => @samples[position])
 }
 

@@ -1,11 +1,16 @@
 // Decides which samples are kept, and why each of the others stays aside.
-import ./answers { Answers }
+part proofs/sieve
+
+import ./answers { Answers, is_part }
 import ./conflicts { is_rising, is_split }
 import ./cycles
+import ./definitions { Law }
 import ./kinds { OrderKind }
 import ./needs { SiftingLaw }
 import ./reasons { Reason, accuses }
 import ./tallies { are_free }
+import ./textbook
+import ./violations
 
 // A sample that stays aside.
 pub data SetAside { position: Size, reason: Reason }
@@ -44,6 +49,7 @@ pub fn separate(answers: Answers, weakest: OrderKind) -> (List<Size>, List<SetAs
   claim is_split(answers.size, result.0, result.1.map(sample => sample.position))
   claim are_sound(answers, weakest, result.0)
   claim every sample in result.1 { has_first_reason(answers, weakest, result.0, sample) }
+  claim if textbook.meets(answers, weakest) { result.1.is_empty() }
 
   laws = conflicts.laws_at_stake(answers, needs.laws_for(weakest))
   var (kept, aside) = conflicts.remove_all(answers, laws)
@@ -61,6 +67,10 @@ pub fn separate(answers: Answers, weakest: OrderKind) -> (List<Size>, List<SetAs
     }
 
     set_aside.push(SetAside { position, reason })
+  }
+
+  prove if set_aside.size > 0 { not textbook.meets(answers, weakest) } by {
+    needed_law_is_missed(answers, weakest, set_aside[0].reason.law, set_aside[0].reason.positions)
   }
 
   (kept, set_aside)

@@ -56,9 +56,14 @@ pub spec fn kind_of(answers: Answers) -> OrderKind {
   if not is_complete { :partial } else if is_antisymmetric { :total } else { :weak }
 }
 
+// Equality and the hash are lawful, and the order is of this kind or a stronger one.
+pub spec fn meets(answers: Answers, weakest: OrderKind) -> Bool {
+  is_hashable(answers) and is_order(answers) and Int(kind_of(answers)) <= Int(weakest)
+}
+
 pub proof fn laws_make_an_order(answers: Answers) {
   require every law: Law {
-    if law.of_order { is_kept(answers, law) }
+    if law.of_order and law != :no_cycles { is_kept(answers, law) }
   }
 
   claim is_order(answers)
