@@ -1,15 +1,18 @@
 // A claim about a function that takes closures is proved only for the closures that the package
 // passes it. These look their answers up in arbitrary tables, so they stand for any functions.
-import ./answers { Answers, same_answers_make_one_table }
+import ./answers { Answers, is_part, same_answers_make_one_table }
 import ./blame
+import ./conflicts
 import ./counts
 import ./cycles
 import ./evidence
 import ./kinds
-import ./laws { Call, Law, OrderKind, Ordering, Report, Sifting }
+import ./laws { Call, Law, OrderKind, Ordering, Report, Sifting, SiftingLaw }
 import ./needs
 import ./search
 import ./shuffling
+import ./sieve
+import ./tallies
 import ./textbook
 import ./violations
 import ./wording
@@ -239,6 +242,115 @@ pub fn two_orders(
   (report, shuffled_report)
 }
 
+fn Functions.break_sifting_law(self, law: SiftingLaw, values: [Int]) -> Bool {
+  law.is_broken_by(values, (a, b) => @equal(a, b), (a, b) => @compare(a, b), a => @hash(a))
+}
+
+fn Functions.sift(self, samples: [Int], weakest: OrderKind) -> Sifting<Int> {
+  spec answers = @tabulate(samples)
+
+  // These repeat the claims of `laws.sift`, for a table that the proofs below can name.
+  claim is_table_of(answers, self, samples) and result.samples == samples
+  claim conflicts.is_split(
+    samples.size,
+    result.kept,
+    result.set_aside.map(sample => sample.position),
+  )
+  claim every sample in result.set_aside {
+    sieve.has_first_reason(answers, weakest, result.kept, sample)
+  }
+
+  claim if textbook.meets(answers, weakest) { result.set_aside.is_empty() }
+  claim every rest: Answers {
+    if is_part(answers, rest, result.kept) {
+      textbook.meets(rest, weakest) and result.order == textbook.kind_of(rest)
+    }
+  }
+
+  prove is_table_of(answers, self, samples)
+  prove every given: Answers {
+    if is_table_of(given, self, samples) { identical(given, answers) }
+  } by {
+    same_answers_make_one_table(given, answers)
+  }
+
+  laws.sift(samples, (a, b) => @equal(a, b), (a, b) => @compare(a, b), a => @hash(a), weakest)
+}
+
+// Sifts the samples, and then checks the kept ones by themselves.
+pub fn kept_samples(
+  functions: Functions,
+  samples: [Int],
+  weakest: OrderKind,
+) -> (Sifting<Int>, Report<Int>) {
+  claim result.1.meets(weakest) and result.1.order == result.0.order
+
+  sifting = functions.sift(samples, weakest)
+  values = sifting.kept_values()
+  report = functions.check(values)
+  prove is_part(functions.tabulate(samples), functions.tabulate(values), sifting.kept)
+  (sifting, report)
+}
+
+// Checks the samples, and also sifts them.
+pub fn sound_samples(
+  functions: Functions,
+  samples: [Int],
+  weakest: OrderKind,
+) -> (Report<Int>, Sifting<Int>) {
+  claim if result.0.meets(weakest) { result.1.set_aside.is_empty() }
+
+  (functions.check(samples), functions.sift(samples, weakest))
+}
+
+// These are different samples: the one that's aside, and otherwise only kept ones.
+spec fn are_with_kept(sifting: Sifting<Int>, aside: Size, positions: [Size]) -> Bool {
+  are_among(sifting.samples, positions)
+    and violations.are_different(positions)
+    and positions.has(aside)
+    and every position in positions { position == aside or sifting.kept.has(position) }
+}
+
+pub fn reasons(functions: Functions, samples: [Int], weakest: OrderKind) -> Sifting<Int> {
+  claim result.samples == samples
+
+  // No sample is set aside needlessly.
+  claim every sample in result.set_aside {
+    needs.is_needed(sample.reason.law, weakest)
+      and are_with_kept(result, sample.position, sample.reason.positions)
+      and functions.break_sifting_law(
+        sample.reason.law,
+        sample.reason.positions.map(i => samples[i]),
+      )
+  }
+
+  // It has no reason with an earlier law, or with that law and an earlier counterexample.
+  claim every sample in result.set_aside {
+    every law: SiftingLaw, positions: List<Size> {
+      if needs.is_needed(law, weakest)
+          and are_with_kept(result, sample.position, positions)
+          and functions.break_sifting_law(law, positions.map(i => samples[i])) {
+        needs.rank(sample.reason.law) < needs.rank(law)
+          or (sample.reason.law == law
+            and cycles.comes_no_later(sample.reason.positions, positions))
+      }
+    }
+  }
+
+  sifting = functions.sift(samples, weakest)
+  spec answers = functions.tabulate(samples)
+  prove every law: SiftingLaw, positions: List<Size> {
+    if are_among(samples, positions) and violations.are_different(positions) {
+      tallies.breaks(answers, law, positions)
+        == functions.break_sifting_law(law, positions.map(i => samples[i]))
+    }
+  } by {
+    sifting_replay_agrees(answers, functions, samples, law, positions)
+  }
+
+  sifting
+}
+
 // The table of texts stands for any `show`.
 pub fn described(report: Report<Int>, texts: Map<Int, Text>) -> Text {
   claim wording.has_lines(result, wording.line_count(report.findings, report.suspects.size))
@@ -275,5 +387,22 @@ proof fn replay_agrees(
   claim violations.breaks(answers, law, positions)
       == functions.break_law(law, positions.map(i => samples[i])) by {
     cases law
+  }
+}
+
+proof fn sifting_replay_agrees(
+  answers: Answers,
+  functions: Functions,
+  samples: [Int],
+  law: SiftingLaw,
+  positions: List<Size>,
+) {
+  require is_table_of(answers, functions, samples), are_among(samples, positions)
+  require violations.are_different(positions)
+  claim tallies.breaks(answers, law, positions)
+    == functions.break_sifting_law(law, positions.map(i => samples[i]))
+
+  if law is :checked(checked) {
+    replay_agrees(answers, functions, samples, checked, positions)
   }
 }
