@@ -24,6 +24,19 @@ fn main() {
   words: List<Text> = ["car", "cart"]
   prefixes = laws.check(words, (a, b) => a.starts_with(b), (_, _) => :tied, _ => 0)
   Console.print(prefixes.objections(:weak))
+
+  sifting = laws.sift([0.0, -0.0, 0.0 / 0.0], (a, b) => a == b, Ordering.of, x => x.bits(), :weak)
+  Console.print("{sifting} {sifting.kept_values()}")
+  for sample in sifting.set_aside {
+    values = sifting.values(sample.reason)
+    is_broken = sample.reason.law.is_broken_by(values, (a, b) => a == b, Ordering.of, x => x.bits())
+    Console.print("{sifting.value(sample)} {is_broken}")
+  }
+
+  Console.print(sifting.describe(x => {
+    Log.line("showing {x}")
+    "{x}"
+  }))
 }
 END
 stet prove
