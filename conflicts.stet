@@ -3,7 +3,6 @@
 // A conflict is a law and a set of different samples that breaks it, however they're arranged.
 import ./answers { Answers }
 import ./blame
-import ./counts
 import ./definitions { Law }
 import ./needs { SiftingLaw }
 import ./tallies { are_free, tally_among, total }
@@ -49,6 +48,8 @@ pub fn remove_all(answers: Answers, laws: [SiftingLaw]) -> (List<Size>, List<Siz
   var kept = List<Size>(), conflicts_by_sample = List.filled(answers.size, 0)
   for sample in 0..answers.size {
     invariant kept.size == sample and every i in 0..sample { kept[i] == i }
+
+    // The counts are those of the samples so far, as if there were no others.
     invariant are_counts(answers, laws, kept, conflicts_by_sample)
 
     recount(answers, laws, sample, kept, 1, edit conflicts_by_sample)
@@ -58,9 +59,6 @@ pub fn remove_all(answers: Answers, laws: [SiftingLaw]) -> (List<Size>, List<Siz
       total(answers, laws, position, [], kept)
         == total(answers, laws, position, [], before)
           + total(answers, laws, position, [sample], before)
-    } by {
-      tallies.total_without(answers, laws, position, kept, sample)
-      prove kept.without(sample) == before
     }
   }
 
@@ -144,7 +142,6 @@ fn recount(
 
     match law {
       :checked(checked) if checked.shape == :single => {
-        proof counts.single_arrangements(answers, checked, sample)
         if violations.single_breaks(answers, checked, sample) { by_sample[sample] += change }
       }
       :checked(checked) if checked.shape == :triple =>
@@ -169,7 +166,6 @@ fn recount_pairs(
   for done, b in others {
     invariant has_recounted(answers, law, [a], others[..done], change, old by_sample, by_sample)
 
-    proof tallies.pair_arrangements(answers, law, a, b)
     if not (pair_breaks(answers, law, a, b) or pair_breaks(answers, law, b, a)) { continue }
     for position in [a, b] { by_sample[position] += change }
   }
@@ -188,16 +184,6 @@ fn recount_triples(
   claim has_recounted(answers, :checked(law), [a], others, change, old by_sample, by_sample)
 
   for done, b in others {
-    invariant has_recounted(
-      answers,
-      :checked(law),
-      [a],
-      others[..done],
-      change,
-      old by_sample,
-      by_sample,
-    )
-
     recount_thirds(answers, law, a, b, others[..done], change, edit by_sample)
   }
 }
@@ -216,17 +202,7 @@ fn recount_thirds(
   proved require every c in others { c != a and c != b and c < answers.size }
   claim has_recounted(answers, :checked(law), [a, b], others, change, old by_sample, by_sample)
 
-  for done, c in others {
-    invariant has_recounted(
-      answers,
-      :checked(law),
-      [a, b],
-      others[..done],
-      change,
-      old by_sample,
-      by_sample,
-    )
-
+  for c in others {
     if not blame.some_arrangement_breaks(answers, law, a, b, c) { continue }
     for position in [a, b, c] { by_sample[position] += change }
   }

@@ -3,7 +3,7 @@
 
 pub module
 
-import ./answers { Answers, is_part, same_answers_make_one_table }
+import ./answers { Answers, is_part }
 import ./blame
 import ./conflicts
 import ./definitions
@@ -167,12 +167,6 @@ pub fn sift<T>(
   (kept, set_aside) = sieve.separate(answers, weakest)
   kept_answers = answers.among(kept)
   proof sieve.sound_samples_meet(answers, kept_answers, weakest, kept)
-  prove every rest: Answers {
-    if is_part(answers, rest, kept) { identical(rest, kept_answers) }
-  } by {
-    same_answers_make_one_table(rest, kept_answers)
-  }
-
   (order, _) = kinds.classify_lawful(kept_answers)
   Sifting { samples, kept, order, set_aside }
 }

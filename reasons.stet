@@ -90,9 +90,7 @@ pub fn first_reason(answers: Answers, laws: [SiftingLaw], sample: Size, kept: [S
       == accuses(answers, law, positions, sample, kept)
   }
 
-  for done, law in laws {
-    invariant every i in 0..done { is_clear(answers, laws[i], sample, kept) }
-
+  for law in laws {
     positions = counterexample(answers, law, sample, among) else continue
     return Reason { law, positions, calls: calls_for(answers, law, positions) }
   }
@@ -123,12 +121,8 @@ fn counterexample(answers: Answers, law: SiftingLaw, sample: Size, among: [Size]
   claim is_earliest(answers, law, result, sample, among)
 
   match law {
-    :checked(checked) if checked.shape == :single => if violations.single_breaks(
-      answers, checked, sample,
-    ) {
-      [sample]
-    } else {
-      none
+    :checked(checked) if checked.shape == :single => {
+      if violations.single_breaks(answers, checked, sample) { [sample] } else { none }
     }
     :checked(checked) if checked.shape == :triple => first_triple(answers, checked, sample, among)
     else => first_pair(answers, law, sample, among)

@@ -57,8 +57,7 @@ pub fn separate(answers: Answers, weakest: OrderKind) -> (List<Size>, List<SetAs
 
   // The reasons are found last, since a sample that was put back later may give an earlier one.
   var set_aside = List<SetAside>()
-  for done, position in aside {
-    invariant set_aside.map(sample => sample.position) == aside[..done]
+  for position in aside {
     invariant every sample in set_aside { has_first_reason(answers, weakest, kept, sample) }
 
     reason = reasons.first_reason(answers, laws, position, kept) else {
@@ -84,7 +83,6 @@ fn put_back(answers: Answers, laws: [SiftingLaw], edit kept: List<Size>, edit as
   claim every sample in aside { not can_join(answers, laws, sample, kept) }
 
   for at in reverse 0..aside.size {
-    invariant at <= aside.size and is_split(answers.size, kept, aside)
     invariant are_free(answers, laws, kept)
     invariant every i in at..aside.size { not can_join(answers, laws, aside[i], kept) }
 

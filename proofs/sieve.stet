@@ -54,6 +54,4 @@ proof fn needed_law_is_missed(
 ) {
   require needs.is_needed(law, weakest), tallies.breaks(answers, law, positions)
   claim not textbook.meets(answers, weakest)
-
-  if law is :checked(checked) { textbook.every_break_is_a_fault(answers, checked, positions) }
 }

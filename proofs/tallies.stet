@@ -56,8 +56,6 @@ proof fn chosen_is_a_set(
       prove counts.is_violation(answers, checked, chosen)
         == counts.is_violation(answers, checked, other)
     }
-
-    prove is_conflict(answers, law, chosen) == is_conflict(answers, law, other)
   }
 }
 
@@ -130,18 +128,10 @@ proof fn conflict_is_counted(
   decreases rest.size
   claim tally_among(answers, law, member, chosen, rest) > 0
 
-  if more.size == 0 {
-    prove chosen + more == chosen
-  } else if rest.find(more[0]) is some(at) {
+  if more.size > 0 and rest.find(more[0]) is some(at) {
     any_sample_can_go_first(answers, law, member, chosen, rest, at)
-    prove chosen + [more[0]] + more[1..] == chosen + more
     conflict_is_counted(answers, law, member, chosen + [more[0]], more[1..], rest.without(at))
   }
-}
-
-proof fn break_is_a_conflict(answers: Answers, law: SiftingLaw, positions: List<Size>) {
-  require law != :checked(:no_cycles), breaks(answers, law, positions)
-  claim is_conflict(answers, law, positions) and positions.size > 0
 }
 
 pub proof fn no_count_means_no_conflict(answers: Answers, laws: [SiftingLaw], samples: [Size]) {
@@ -156,16 +146,6 @@ pub proof fn no_count_means_no_conflict(answers: Answers, laws: [SiftingLaw], sa
       }
     }
   } by {
-    break_is_a_conflict(answers, law, positions)
     conflict_is_counted(answers, law, positions[0], [], positions, samples)
-    prove total(answers, laws, positions[0], [], samples) > 0
   }
-}
-
-pub proof fn pair_arrangements(answers: Answers, law: SiftingLaw, a: Size, b: Size) {
-  require law.shape() == :pair, a != b
-  claim is_conflict(answers, law, [a, b])
-    == (breaks(answers, law, [a, b]) or breaks(answers, law, [b, a]))
-
-  if law is :checked(checked) { counts.pair_arrangements(answers, checked, a, b) }
 }
