@@ -5,7 +5,12 @@ import laws { OrderKind, Ordering, Sifting }
 const max_checks_per_sifting = 10
 
 // The samples are the numbers from 0.
-fn sift(size: Size, compare: pure fn(Int, Int) -> Ordering, weakest: OrderKind) -> Sifting<Int> {
+fn sift(
+  size: Size,
+  compare: pure fn(Int, Int) -> Ordering,
+  weakest: OrderKind,
+  time_limit: Duration? = none,
+) -> Sifting<Int> {
   samples = List.filled_by(size, i => i)
   start = Clock.monotonic()
   report = laws.check(samples, (a, b) => a == b, compare, _ => 0)
@@ -15,6 +20,7 @@ fn sift(size: Size, compare: pure fn(Int, Int) -> Ordering, weakest: OrderKind) 
   to_check = checked - start
   Log.line("{size} samples took {to_check} to check and {to_sift} to sift")
   if to_sift > to_check * max_checks_per_sifting + 1s { panic("sifting was too slow") }
+  if time_limit is some(limit) and to_sift >= limit { panic("sifting took over {limit}") }
   if report.meets(weakest) != sifting.set_aside.is_empty() { panic("the check disagrees") }
   sifting
 }
@@ -57,9 +63,9 @@ const remainders_text = """
   """
 
 fn main() {
-  start = Clock.monotonic()
-  if "{sift(600, by_remainder, :total)}" != remainders_text { panic("the text is wrong") }
-  if Clock.monotonic() - start > 10s { panic("600 samples took over 10 s") }
+  if "{sift(600, by_remainder, :total, time_limit: 10s)}" != remainders_text {
+    panic("the text is wrong")
+  }
 
   // The check takes only quadratic time here, since no two samples can start a triple.
   unordered = sift(2000, (a, b) => if a == b { :tied } else { :unordered }, :total)
