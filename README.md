@@ -72,8 +72,52 @@ A violation is a set of different samples that breaks a law, however they're arr
 | `ties_alike` | tied values compare alike with any other | yes |
 | `no_cycles` | no chain a < b < … returns to a | yes |
 
+## Sifting
+A few odd samples can make every sample a suspect. `sift` sets samples aside so that the rest meet the weakest kind of order that you need. With the weights and the `compare` from above:
+
+```stet
+sifting = laws.sift([50, 100, 104, 108], (a, b) => a == b, compare, grams => u64.wrap(grams), :weak)
+Console.print("{sifting}")
+```
+
+```
+Set aside 1 of 4 samples. The order of the rest is weak.
+
+Tied values must compare alike with any other (ties_alike, 1 set aside).
+  #3 108
+  At #1, #2, #3:
+    compare(100, 104) is tied
+    compare(104, 108) is tied
+    compare(100, 108) is less
+```
+
+Each law that's some sample's reason has a paragraph, with its first five samples and the reason of the first.
+
+| | |
+|-|-|
+| `kept`, `kept_values()` | The kept samples' positions and values, in your order. Positions are always those in your whole list. |
+| `order` | The kind of order that they have, which may be stronger than you need. |
+| `set_aside` | The other samples, in the order in which they were set aside. Each has a `position` and a `reason`, which has a `law`, and a counterexample's `positions` and `calls`. |
+| `value(sample)`, `values(reason)` | The value of a sample that's aside, and those of a reason. `reason.law.is_broken_by(values, equal, compare, hash)` tries them again. |
+| `"{sifting}"`, `describe(show)` | The text. |
+
+Every violation is a conflict. So is each violation of two further laws, which only sifting uses. Each is about two different samples, either way round. Needing `:broken` is the same as needing `:partial`.
+
+| Law | What it asks | If you need |
+|-|-|-|
+| `all_ordered` | no two values are unordered | `:weak` or `:total` |
+| `ties_equal` | tied values are equal | `:total` |
+
+So a reason's `law` is a `SiftingLaw`, which is `:all_ordered`, `:ties_equal`, or one of the report's laws, as in `:checked(:ties_alike)`. It has a `name()` and a `statement()`.
+
+While there are conflicts among the kept samples, the sample in the most of them is set aside, and of several, the one that you listed last. Then those that are aside are tried once each, the most recent first, and put back if they make no conflict with those kept by then. **That needn't set aside the fewest possible, or the true cause of your bug.** Above, 108 is no more to blame than 100, and the fault is in `compare`.
+
+A sample's reason is the first law, in the order of the two tables, that it breaks alone or with samples that are kept in the end, and the earliest such counterexample.
+
+Sifting took up to about three times as long as a check of the same samples, on 600 to 2,000 of them, even when nearly all were set aside.
+
 ## How values are written
-These rules also apply to the text that your own `show` returns.
+These rules apply to a report and to a sifting, and also to the text that your own `show` returns.
 - A value whose text is empty, begins or ends with a space, begins with a double quote, or holds a control character is written between double quotes, as in `hash("a\n")`. All other values are written as they are, even with a double quote further in.
 - The control characters are codes 0 to 31 and 127, U+0080 to U+009F, U+2028 to U+202E, and U+2066 to U+2069. That's the whole list, so every other character is written as it is, even one that can't be seen.
 - Inside the quotes, the escapes are `\n`, `\r`, `\t`, `\"` and `\\`. Any other control character up to 127 is `\x` with two lower-case hex digits. One above that has its code in lower-case hex with no leading zeros, as in `\u{85}` and `\u{2028}`.
@@ -100,20 +144,30 @@ About the counts:
 - The `suspects` are just the samples that are in violations, each with the number that it's in. Those in more come first, and those in as many are in the samples' order.
 - Listing the samples in another order changes no law's count, and no sample's.
 
-About the text, whatever `show` returns:
-- No value adds a line feed or any other of the control characters that are listed above, so the number of lines depends only on the findings and the number of suspects.
+About sifting:
+- Each sample is either kept or aside, once, and the kept ones are in your order.
+- The kept samples, checked by themselves, meet the kind that you need, and that check gives the same `order`.
+- No sample is set aside needlessly. Its reason holds it and otherwise only kept samples, each once, and breaks a law that you need when your functions are called again.
+- Cycles apart, the sample breaks no earlier law that you need, alone or with kept samples, and that law has no earlier such counterexample.
+- A reason's `calls` are on its own samples, and have the answers that your functions give. None is missing.
+- If your samples already meet the kind, none is set aside.
+
+About the text of a report or a sifting, whatever `show` returns:
+- No value adds a line feed or any other of the control characters that are listed above, so the number of lines depends only on the findings and the number of suspects, or on the reasons.
 - A text's written form, with any quotes and escapes, reads back as that text, so no other text is written the same way. That each mention uses this form is only tested.
-- The different samples of one counterexample, or of the first line, get different names. No name is empty, or begins or ends with a space.
+- The different samples of one counterexample, or of a report's first line, get different names. No name is empty, or begins or ends with a space.
 - A counterexample's paragraph has a line for each call, with each argument by its own name and then the answer.
 - Two different calls of one counterexample never read alike up to their closing parenthesis.
 
-The proofs are checked for Int samples with any three functions and any pure `show` (see proved.stet), and cover the calls that return. The code never looks inside a sample, so other types take the same path. `stet prove` on your own program proves a few of these claims again, which took about 20 s the first time.
+The proofs are checked for Int samples with any three functions and any pure `show` (see proved.stet), and cover the calls that return. The code never looks inside a sample, so other types take the same path. `stet prove` on your own program proves a few of these claims again, which took about 20 s the first time, or 50 s for a program that also sifts.
 
 ## What's only tested
-- That a check never panics unless your functions do. Indexes, lookups and counters are checked at run time where they aren't proved. The tests compare reports with a slow model, and go up to 1,000 samples.
-- That a name is the written form of the right sample's text, that its escapes are spelled just as above, that it has a position only when it needs one, and that the first line and the list of suspects put each value in its place. The tests read drawn texts back from reports.
+- That a check or a sifting always ends, and never panics unless your functions do. Indexes, lookups and counters are checked at run time where they aren't proved. The tests compare reports and siftings with slow models, and go up to 1,000 samples for a check and 2,000 for a sifting.
+- Which samples are chosen and put back, and in what order, and that a cycle never has to be a reason. The slow model lists every conflict, and has cycles of up to three samples among its reasons.
+- That `value(sample)` is the right sample's, and how long sifting takes.
+- That a name is the written form of the right sample's text, that its escapes are spelled just as above, that it has a position only when it needs one, and that the first line and the lists of samples put each value in its place. The tests read drawn texts back from reports, and awkward ones from siftings.
 - That it's just when two of its calls would read alike that a counterexample's samples all get their positions, once each. The tests compare drawn calls with a slow model.
-- That the text gives the report's own verdict, counts and positions, with its paragraphs in order. The tests read them back from drawn reports.
+- That the text gives the report's or the sifting's own verdict, counts and positions, with its paragraphs in order. The tests read them back from drawn reports and siftings.
 - The rest of the text, by examples. Each law has one, for its statement and the order of its calls.
 - That a report with findings always has suspects, and that `objections` gives the whole text when it isn't empty.
 - `Ordering.of`, `of_sign` and `of_before`, by examples.

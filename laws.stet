@@ -1,5 +1,5 @@
 // Checks that a type's equality, comparison and hash agree with each other, and names the few
-// values that show each broken law.
+// values that show each broken law. Sifting sets samples aside so that the rest are lawful.
 
 pub module
 

@@ -41,7 +41,7 @@ test "a NaN and one of the zeros are set aside" {
     == [(2, :checked(:equal_reflexive), [2]), (5, :checked(:equal_hashes), [4, 5])]
 }
 
-fn compare_weights(a: Int, b: Int) -> Ordering {
+pub fn compare_weights(a: Int, b: Int) -> Ordering {
   if (a - b).abs() < 5 { :tied } else { Ordering.of(a, b) }
 }
 

@@ -1,5 +1,5 @@
 import laws { OrderKind, Ordering }
-import ./sifting { compare_names, sift_numbers, unless_adjacent }
+import ./sifting { compare_names, compare_weights, sift_numbers, unless_adjacent }
 
 test "the text lists the samples that are aside, and gives the first one's reason" {
   names: List<Text> = List.filled_by(60, i => "{7 * i}") + ["1a", "3b"]
@@ -13,6 +13,26 @@ test "the text lists the samples that are aside, and gives the first one's reaso
         compare(7, 14) is less
         compare(14, 3b) is less
         compare(7, 3b) is greater
+    """
+}
+
+test "README.md's weights are sifted as it shows" {
+  sifting = laws.sift(
+    [50, 100, 104, 108],
+    (a, b) => a == b,
+    compare_weights,
+    grams => u64.wrap(grams),
+    :weak,
+  )
+  expect "{sifting}" == """
+    Set aside 1 of 4 samples. The order of the rest is weak.
+
+    Tied values must compare alike with any other (ties_alike, 1 set aside).
+      #3 108
+      At #1, #2, #3:
+        compare(100, 104) is tied
+        compare(104, 108) is tied
+        compare(100, 108) is less
     """
 }
 
