@@ -1,7 +1,8 @@
 # Notes
 
 ## Open questions about the spec
-None.
+- What should happen if the samples that I trust break a law by themselves, as a trusted NaN does? Keeping them all would break rule 11. For now, once no untrusted sample is in a conflict, the trusted one that's in the most is set aside, and of several, the last.
+- Should the reason of such a trusted sample hold only trusted ones? It always has a conflict of that kind, by rule 14. For now its reason is found as any other's is, so it may hold an untrusted sample that was put back later.
 
 ## Rules that must always hold
 1. Every counterexample breaks the law that it names when I call my functions on it again.
@@ -17,6 +18,8 @@ None.
 11. The samples that sifting keeps, checked by themselves, meet the kind of order that I need.
 12. No sample is set aside needlessly. Its reason holds it and otherwise only kept samples, and breaks the named law when I call my functions again.
 13. If my samples already meet that kind, none is set aside.
+14. A sample that I trust is never set aside for the sake of one that I don't. If it's aside, it breaks a law that I need, alone or with kept samples that I trust.
+15. If I trust no sample, the result is the same as if I'd said nothing about trust.
 
 ## Other rules
 - With no samples, nothing is broken and the order is total.
@@ -33,4 +36,5 @@ None.
 - Samples that break two laws together are two conflicts, as they're two violations in the report.
 - A cycle is never a conflict or a reason, since a shortest one holds a violation of an earlier law.
 - A reason is found after the putting back, so it may hold a sample that was put back, and needn't be a conflict for which its sample was chosen.
+- Trusting every sample gives the same result as trusting none.
 - A sifting's text writes numbers as the report does. Counts in the first line and the headings have commas, as in `1,200`, while positions and `and 1195 more` have none.
