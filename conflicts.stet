@@ -40,7 +40,11 @@ pub spec fn is_rising(size: Int, samples: [Size]) -> Bool {
 }
 
 // Returns the samples that are left, in their own order, and those that were set aside, in turn.
-pub fn remove_all(answers: Answers, laws: [SiftingLaw]) -> (List<Size>, List<Size>) {
+pub fn remove_all(
+  answers: Answers,
+  laws: [SiftingLaw],
+  trusted: [Bool],
+) -> (List<Size>, List<Size>) {
   proved require not laws.has(:checked(:no_cycles))
   claim is_split(answers.size, result.0, result.1)
   claim are_free(answers, laws, result.0)
@@ -63,7 +67,7 @@ pub fn remove_all(answers: Answers, laws: [SiftingLaw]) -> (List<Size>, List<Siz
   }
 
   var aside = List<Size>()
-  while find_worst(kept, conflicts_by_sample) is some(at) {
+  while find_next(kept, conflicts_by_sample, trusted) is some(at) {
     invariant is_split(answers.size, kept, aside)
     invariant are_counts(answers, laws, kept, conflicts_by_sample)
 
@@ -91,21 +95,41 @@ spec fn are_counts(answers: Answers, laws: [SiftingLaw], kept: [Size], by_sample
   }
 }
 
-// Returns where in `kept` the last of those in the most conflicts is, or none if there are none.
-fn find_worst(kept: [Size], by_sample: [Int]) -> Size? {
+// Returns where in `kept` the next sample to set aside is, or none if there are no conflicts.
+//
+// Trusted samples go only when the conflicts that are left hold no others. As they go last, they're
+// tried first in putting back, so no untrusted sample can return in the place of one.
+fn find_next(kept: [Size], by_sample: [Int], trusted: [Bool]) -> Size? {
   claim if result is some(at) {
     at < kept.size
   } else {
     every sample in kept { by_sample[sample] <= 0 }
   }
 
+  find_worst(kept, by_sample, sample => not trusted[sample])
+    else find_worst(kept, by_sample, sample => trusted[sample])
+}
+
+// Returns where in `kept` the last of the candidates in the most conflicts is, or none if no
+// candidate is in any.
+fn find_worst(kept: [Size], by_sample: [Int], is_candidate: pure fn(Size) -> Bool) -> Size? {
+  claim if result is some(at) {
+    at < kept.size
+  } else {
+    every sample in kept {
+      if is_candidate(sample) { by_sample[sample] <= 0 }
+    }
+  }
+
   var worst: Size? = none, most = 1
   for at, sample in kept {
     invariant if worst is none {
-      most == 1 and every earlier in kept[..at] { by_sample[earlier] <= 0 }
+      most == 1 and every earlier in kept[..at] {
+        if is_candidate(earlier) { by_sample[earlier] <= 0 }
+      }
     }
 
-    if by_sample[sample] >= most {
+    if by_sample[sample] >= most and is_candidate(sample) {
       worst = at
       most = by_sample[sample]
     }

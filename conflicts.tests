@@ -6,8 +6,9 @@ fn table_of(samples: [Int], compare: pure fn(Int, Int) -> Ordering) -> Answers {
   Answers.tabulate(samples, (a, b) => a == b, compare, _ => 0)
 }
 
-fn removed(answers: Answers, weakest: OrderKind) -> List<Size> {
-  remove_all(answers, laws_at_stake(answers, needs.laws_for(weakest))).1
+fn removed(answers: Answers, weakest: OrderKind, trusting: [Size] = []) -> List<Size> {
+  trusted = List.filled_by(answers.size, sample => trusting.has(sample))
+  remove_all(answers, laws_at_stake(answers, needs.laws_for(weakest)), trusted).1
 }
 
 fn unless_adjacent(a: Int, b: Int) -> Ordering {
@@ -16,8 +17,14 @@ fn unless_adjacent(a: Int, b: Int) -> Ordering {
 
 test "the sample in the most conflicts that are left goes next, and the last of several" {
   answers = table_of([1, 5, 2, 4, 3], unless_adjacent)
-  expect remove_all(answers, needs.laws_for(:weak)) == ([0, 1], [4, 3, 2])
+  expect remove_all(answers, needs.laws_for(:weak), [false; 5]) == ([0, 1], [4, 3, 2])
   expect removed(answers, :partial) == []
+}
+
+test "trusted samples are passed over until no other is in a conflict" {
+  answers = table_of([1, 5, 2, 4, 3], unless_adjacent)
+  expect removed(answers, :weak, trusting: [4]) == [3, 2]
+  expect removed(answers, :weak, trusting: [2, 3, 4]) == [1, 0, 4]
 }
 
 test "conflicts under all the laws add up" {
@@ -37,7 +44,7 @@ test "a pair is one conflict, whether it breaks a law one way round or both" {
     if a + b == 1 or (a, b) == (2, 3) { :unordered } else { Ordering.of(a, b) }
   })
 
-  expect remove_all(answers, [:all_ordered]).1 == [3, 1]
+  expect remove_all(answers, [:all_ordered], [false; 4]).1 == [3, 1]
 }
 
 test "the check's laws are skipped unless they're broken" {

@@ -138,13 +138,15 @@ pub type Sifting<T> {
 }
 
 // Sets samples aside so that the rest meet this kind of order. It begins with those in the most
-// conflicts, which needn't give the fewest possible, or the true cause of a bug.
+// conflicts, which needn't give the fewest possible, or the true cause of a bug. A trusted sample
+// is only set aside if it breaks a law alone or with other trusted ones.
 pub fn sift<T>(
   take samples: List<T>,
   equal: pure fn(T, T) -> Bool,
   compare: pure fn(T, T) -> Ordering,
   hash: pure fn(T) -> u64,
   weakest: OrderKind,
+  is_trusted: pure fn(T) -> Bool = trust_nothing,
 ) -> Sifting<T> {
   spec given = Answers.tabulate(old samples, equal, compare, hash)
 
@@ -164,12 +166,15 @@ pub fn sift<T>(
   }
 
   answers = Answers.tabulate(samples, equal, compare, hash)
-  (kept, set_aside) = sieve.separate(answers, weakest)
+  (kept, set_aside) = sieve.separate(answers, weakest, samples.map(is_trusted))
   kept_answers = answers.among(kept)
   proof sieve.sound_samples_meet(answers, kept_answers, weakest, kept)
   (order, _) = kinds.classify_lawful(kept_answers)
   Sifting { samples, kept, order, set_aside }
 }
+
+// What `sift` goes by if it isn't told which samples to trust.
+pub fn trust_nothing<T>(_value: T) -> Bool { false }
 
 // Returns the values of the kept samples, in their own order.
 pub fn Sifting.kept_values<T: Copy>(self) -> List<T> {

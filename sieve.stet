@@ -45,14 +45,19 @@ pub spec fn has_first_reason(
 }
 
 // Returns the samples that are kept, in their own order, and the others as they were set aside.
-pub fn separate(answers: Answers, weakest: OrderKind) -> (List<Size>, List<SetAside>) {
+// `trusted` says for each sample whether it's trusted.
+pub fn separate(
+  answers: Answers,
+  weakest: OrderKind,
+  trusted: [Bool],
+) -> (List<Size>, List<SetAside>) {
   claim is_split(answers.size, result.0, result.1.map(sample => sample.position))
   claim are_sound(answers, weakest, result.0)
   claim every sample in result.1 { has_first_reason(answers, weakest, result.0, sample) }
   claim if textbook.meets(answers, weakest) { result.1.is_empty() }
 
   laws = conflicts.laws_at_stake(answers, needs.laws_for(weakest))
-  var (kept, aside) = conflicts.remove_all(answers, laws)
+  var (kept, aside) = conflicts.remove_all(answers, laws, trusted)
   put_back(answers, laws, edit kept, edit aside)
 
   // The reasons are found last, since a sample that was put back later may give an earlier one.

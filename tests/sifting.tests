@@ -10,7 +10,7 @@ pub fn sift_numbers(
 }
 
 // For each sample that stays aside: its position, and its reason's law and positions.
-fn reasons_in<T>(sifting: Sifting<T>) -> List<(Size, SiftingLaw, List<Size>)> {
+pub fn reasons_in<T>(sifting: Sifting<T>) -> List<(Size, SiftingLaw, List<Size>)> {
   sifting.set_aside.map(sample => (sample.position, sample.reason.law, sample.reason.positions))
 }
 

@@ -1,0 +1,116 @@
+// Sifts samples, some of which are trusted, as a user of the package would.
+import laws { OrderKind, Ordering, Sifting }
+import ./sifting { compare_weights, reasons_in, unless_adjacent }
+
+fn sift_trusting(
+  take samples: List<Int>,
+  compare: pure fn(Int, Int) -> Ordering,
+  weakest: OrderKind,
+  trusted: [Int],
+) -> Sifting<Int> {
+  laws.sift(samples, (a, b) => a == b, compare, _ => 0, weakest, value => trusted.has(value))
+}
+
+// Looks only at the parts that both versions have.
+fn compare_versions(a: Str, b: Str) -> Ordering {
+  (left, right) = (parts_of(a), parts_of(b))
+  size = min(left.size, right.size)
+  Ordering.of(left[..size], right[..size])
+}
+
+fn parts_of(version: Str) -> List<Int> {
+  version.split('.').map(part => part.to_int() else panic("the part isn't a number"))
+}
+
+fn sift_versions(is_trusted: pure fn(Text) -> Bool) -> Sifting<Text> {
+  versions: List<Text> = ["1", "1.0", "1.2", "2.0"]
+  laws.sift(versions, (a, b) => a == b, compare_versions, _ => 0, :weak, is_trusted)
+}
+
+test "the odd version is set aside in the place of an ordinary one" {
+  untrusting = sift_versions(_ => false)
+  expect untrusting.kept_values() == ["1", "1.0", "2.0"] and untrusting.order == :weak
+
+  expect "{sift_versions(version => version.has('.'))}" == """
+    Set aside 1 of 4 samples. The order of the rest is total.
+
+    Tied values must compare alike with any other (ties_alike, 1 set aside).
+      #0 1
+      At #0, #1, #2:
+        compare(1, 1.0) is tied
+        compare(1.0, 1.2) is less
+        compare(1, 1.2) is tied
+    """
+}
+
+fn sift_floats(is_trusted: pure fn(F64) -> Bool) -> Sifting<F64> {
+  laws.sift(
+    [3.0, 1.0, 0.0 / 0.0, 2.0, -0.0, 0.0],
+    (a, b) => a == b,
+    (a, b) => Ordering.of_before(a < b, b < a),
+    F64.bits,
+    :weak,
+    is_trusted,
+  )
+}
+
+test "one zero can be trusted without the other, though they're equal" {
+  sifting = sift_floats(x => x.bits() == 0)
+  expect sifting.kept == [0, 1, 3, 5] and sifting.order == :total
+  expect reasons_in(sifting)
+    == [(2, :checked(:equal_reflexive), [2]), (4, :checked(:equal_hashes), [4, 5])]
+}
+
+test "trust decides which weight is set aside" {
+  (trusted, aside, order) =
+    each<(List<Int>, Size, OrderKind)>(([50], 3, :weak), ([108], 2, :total), ([104, 108], 1, :weak))
+
+  sifting = sift_trusting([50, 100, 104, 108], compare_weights, :weak, trusted)
+  expect reasons_in(sifting) == [(aside, :checked(:ties_alike), [1, 2, 3])]
+  expect sifting.order == order
+}
+
+test "trusting a sample may mean that more are set aside" {
+  expect "{sift_trusting([50, 100, 104, 108], compare_weights, :total, [104])}" == """
+    Set aside 2 of 4 samples. The order of the rest is total.
+
+    Tied values must be equal (ties_equal, 2 set aside).
+      #3 108
+      #1 100
+      At #2, #3:
+        compare(104, 108) is tied
+        equal(104, 108) is false
+    """
+}
+
+test "an untrusted sample is put back beside the trusted ones" {
+  sifting = sift_trusting([2, 4, 1, 5, 3], unless_adjacent, :weak, [1, 5])
+  expect sifting.kept_values() == [1, 5, 3] and sifting.order == :total
+  expect reasons_in(sifting) == [(1, :all_ordered, [1, 3]), (0, :all_ordered, [0, 2])]
+  expect sift_trusting([2, 4, 1, 5, 3], unless_adjacent, :weak, []).kept_values() == [2, 4]
+}
+
+test "a trusted NaN is still set aside, and those that went for its sake are put back" {
+  sifting = sift_floats(x => x.is_nan())
+  expect sifting.kept == [0, 1, 3, 4] and sifting.order == :total
+  expect reasons_in(sifting)
+    == [(5, :checked(:equal_hashes), [4, 5]), (2, :checked(:equal_reflexive), [2])]
+}
+
+test "if trusted samples conflict among themselves, the one in the most conflicts goes" {
+  weak = sift_trusting([50, 100, 104, 108], compare_weights, :weak, [100, 104, 108])
+  expect weak.kept_values() == [50, 100, 104]
+
+  total = sift_trusting([50, 100, 104, 108], compare_weights, :total, [100, 104, 108])
+  expect total.kept_values() == [50, 100, 108]
+}
+
+test "a trusted sample's reason may hold an untrusted one that was put back" {
+  // 1 goes for the sake of 2, and 2 for the sake of 3. Then 1 is put back.
+  sifting = sift_trusting([1, 3, 2], unless_adjacent, :weak, [3, 2])
+  expect sifting.kept_values() == [1, 3]
+  expect reasons_in(sifting) == [(2, :all_ordered, [0, 2])]
+
+  // 2 is set aside without 1 too.
+  expect sift_trusting([3, 2], unless_adjacent, :weak, [3, 2]).kept_values() == [3]
+}
