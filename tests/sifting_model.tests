@@ -14,6 +14,17 @@ fn sift(world: World, weakest: OrderKind) -> Sifting<Int> {
   )
 }
 
+fn sift_trusting(world: World, weakest: OrderKind, trusted: [Int]) -> Sifting<Int> {
+  laws.sift(
+    world.values(),
+    (a, b) => world.equal[a][b],
+    (a, b) => world.compare[a][b],
+    a => world.hash[a],
+    weakest,
+    a => trusted.has(a),
+  )
+}
+
 fn replay(world: World, law: SiftingLaw, values: [Int]) -> Bool {
   law.is_broken_by(
     values,
@@ -43,8 +54,9 @@ fn breaks_in(world: World, weakest: OrderKind) -> List<Break> {
 
 fn Break.is_among(self, samples: [Int]) -> Bool { @values.all(value => samples.has(value)) }
 
-// Returns the samples that stay aside, in the order in which they were set aside.
-fn model_aside(samples: [Int], breaks: [Break]) -> List<Int> {
+// Returns the samples that stay aside, in the order in which they were set aside. A trusted one is
+// only chosen once every other is aside, even those that were in no conflict.
+fn model_aside(samples: [Int], breaks: [Break], trusted: [Int]) -> List<Int> {
   counted = breaks.filter(each => each.law != :checked(:no_cycles))
   conflicts = Set.of(counted.map(each => Break { ..each, values: each.values.sorted() })).keys()
   var kept = copy samples, aside = List<Int>()
@@ -52,7 +64,7 @@ fn model_aside(samples: [Int], breaks: [Break]) -> List<Int> {
     left = conflicts.filter(conflict => conflict.is_among(kept))
     if left.is_empty() { break }
     ranked = kept.sorted_by(sample => (left.count(conflict => conflict.values.has(sample)), sample))
-    worst = ranked[ranked.size - 1]
+    worst = ranked.last_where(sample => not trusted.has(sample)) else ranked[ranked.size - 1]
     kept.retain(sample => sample != worst)
     aside.push(worst)
   }
@@ -88,9 +100,12 @@ fn expect_faithful_text(sifting: Sifting<Int>) {
 }
 
 fn expect_model(world: World, weakest: OrderKind) {
-  sifting = sift(world, weakest)
+  expect_modeled(sift(world, weakest), world, weakest, [])
+}
+
+fn expect_modeled(sifting: Sifting<Int>, world: World, weakest: OrderKind, trusted: [Int]) {
   breaks = breaks_in(world, weakest)
-  aside = model_aside(world.values(), breaks)
+  aside = model_aside(world.values(), breaks, trusted)
   kept = world.values().filter(sample => not aside.has(sample))
   expect sifting.set_aside.map(sample => sifting.value(sample)) == aside
   expect sifting.kept_values() == kept
@@ -110,6 +125,12 @@ fn expect_model(world: World, weakest: OrderKind) {
   expect rest.meets(weakest) and sifting.order == rest.order
   expect aside.all(sample => not world.check(kept + [sample]).meets(weakest))
   expect aside.is_empty() == world.check(world.values()).meets(weakest)
+
+  // A trusted sample that's aside couldn't be kept even if all the untrusted ones were gone.
+  kept_trusted = kept.filter(sample => trusted.has(sample))
+  for sample in aside.filter(sample => trusted.has(sample)) {
+    expect not world.check(kept_trusted + [sample]).meets(weakest)
+  }
 }
 
 test "sifting every world of two values matches the model" {
@@ -180,4 +201,28 @@ fn crowded(seed: u64) -> World {
 test "sifting crowded worlds matches the model" {
   weakest = each<OrderKind>(:total, :weak)
   for seed in 0..1000 { expect_model(crowded(u64(seed)), weakest) }
+}
+
+fn worlds_from(seed: u64) -> List<World> { [nearly_lawful(seed), tangled(seed), crowded(seed)] }
+
+test "sifting with some samples trusted matches the model" {
+  weakest = each<OrderKind>(:total, :weak, :partial)
+  percent_trusted = each(20, 50, 80)
+  var rng = random.new(u64(percent_trusted))
+  for seed in 0..100 {
+    for world in worlds_from(u64(seed)) {
+      trusted = world.values().filter(_ => rng.below(100) < percent_trusted)
+      expect_modeled(sift_trusting(world, weakest, trusted), world, weakest, trusted)
+    }
+  }
+}
+
+test "trusting no sample, or every one, is the same as saying nothing about trust" {
+  weakest = each(OrderKind.all)
+  for seed in 0..300 {
+    for world in worlds_from(u64(seed)) {
+      expect sift_trusting(world, weakest, []) == sift(world, weakest)
+      expect sift_trusting(world, weakest, world.values()) == sift(world, weakest)
+    }
+  }
 }
