@@ -1,5 +1,5 @@
 // Sifts many samples, up to nearly all of which are set aside, and watches the time that it takes.
-import laws { OrderKind, Ordering, Sifting }
+import laws { OrderKind, Ordering, SetAside, Sifting, SiftingLaw }
 
 // Sifting takes up to about three times as long as a check. The rest is room for a busy machine.
 const max_checks_per_sifting = 10
@@ -10,12 +10,13 @@ fn sift(
   compare: pure fn(Int, Int) -> Ordering,
   weakest: OrderKind,
   time_limit: Duration? = none,
+  is_trusted: pure fn(Int) -> Bool = laws.trust_nothing,
 ) -> Sifting<Int> {
   samples = List.filled_by(size, i => i)
   start = Clock.monotonic()
   report = laws.check(samples, (a, b) => a == b, compare, _ => 0)
   checked = Clock.monotonic()
-  sifting = laws.sift(samples, (a, b) => a == b, compare, _ => 0, weakest)
+  sifting = laws.sift(samples, (a, b) => a == b, compare, _ => 0, weakest, is_trusted)
   to_sift = Clock.monotonic() - checked
   to_check = checked - start
   Log.line("{size} samples took {to_check} to check and {to_sift} to sift")
@@ -62,6 +63,31 @@ const remainders_text = """
       equal(1, 598) is false
   """
 
+// 0 ties with every number, as a NaN may.
+fn with_a_wildcard(a: Int, b: Int) -> Ordering {
+  if a == 0 or b == 0 { :tied } else { Ordering.of(a, b) }
+}
+
+fn sift_with_trust() {
+  remainders = sift(600, by_remainder, :total, time_limit: 10s, is_trusted: n => n >= 598)
+  if remainders.kept != [598, 599] or remainders.set_aside.size != 598 {
+    panic("the trusted samples weren't left alone")
+  }
+
+  for SetAside { position, reason } in remainders.set_aside {
+    law: SiftingLaw = if position % 3 == 0 { :checked(:less_transitive) } else { :ties_equal }
+    if reason.law != law { panic("#{position} has the wrong law") }
+    if position == 0 and reason.positions != [0, 598, 599] { panic("#0 has the wrong reason") }
+    if position == 1 and reason.positions != [1, 598] { panic("#1 has the wrong reason") }
+  }
+
+  // Every untrusted sample goes for the sake of 0. Then 0 has to go too, and they're all put back.
+  wildcard = sift(600, with_a_wildcard, :total, is_trusted: n => n <= 2)
+  if wildcard.set_aside.map(sample => sample.position) != [0] {
+    panic("the untrusted samples weren't put back")
+  }
+}
+
 fn main() {
   if "{sift(600, by_remainder, :total, time_limit: 10s)}" != remainders_text {
     panic("the text is wrong")
@@ -75,4 +101,6 @@ fn main() {
 
   // A third are set aside, and no search for a conflict with the many kept can stop early.
   if sift(600, in_tied_pairs, :total).kept.size != 400 { panic("one of each pair wasn't kept") }
+
+  sift_with_trust()
 }
