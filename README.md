@@ -114,7 +114,20 @@ While there are conflicts among the kept samples, the sample in the most of them
 
 A sample's reason is the first law, in the order of the two tables, that it breaks alone or with samples that are kept in the end, and the earliest such counterexample.
 
-Sifting took up to about three times as long as a check of the same samples, on 600 to 2,000 of them, even when nearly all were set aside.
+Sifting took up to about three times as long as a check of the same samples, on 600 to 2,000 of them, even when nearly all were set aside or put back.
+
+### Samples that you trust
+If you know which samples are ordinary, give `sift` one more pure function, which says whether you trust a value. Others are then set aside in their place:
+
+```stet
+weights = [50, 100, 104, 108]
+sifting = laws.sift(weights, (a, b) => a == b, compare, _ => 0, :weak, is_trusted: grams => grams > 100)
+expect sifting.kept_values() == [50, 104, 108]  // 100 is set aside, and not 108.
+```
+
+Conflicts are counted as before, but the trusted samples are passed over when one is chosen. That may mean that more are set aside. Putting back and the reasons follow the same rules, and the text doesn't mark trusted samples. If you leave the function out, it's `laws.trust_nothing`.
+
+**A trusted sample can still be set aside if it breaks a law alone or with other trusted ones,** since the rest always have to meet the kind that you need. Once no untrusted sample is in a conflict, the trusted ones are chosen by the usual rule. The reason of such a sample is still its first counterexample, which may hold an untrusted sample that was put back later.
 
 ## How values are written
 These rules apply to a report and to a sifting, and also to the text that your own `show` returns.
@@ -164,6 +177,8 @@ The proofs are checked for Int samples with any three functions and any pure `sh
 ## What's only tested
 - That a check or a sifting always ends, and never panics unless your functions do. Indexes, lookups and counters are checked at run time where they aren't proved. The tests compare reports and siftings with slow models, and go up to 1,000 samples for a check and 2,000 for a sifting.
 - Which samples are chosen and put back, and in what order, and that a cycle never has to be a reason. The slow model lists every conflict, and has cycles of up to three samples among its reasons.
+- That trusting no sample, or every one, gives the same result as leaving the function out.
+- That a trusted sample is never set aside for the sake of an untrusted one.
 - That `value(sample)` is the right sample's, and how long sifting takes.
 - That a name is the written form of the right sample's text, that its escapes are spelled just as above, that it has a position only when it needs one, and that the first line and the lists of samples put each value in its place. The tests read drawn texts back from reports, and awkward ones from siftings.
 - That it's just when two of its calls would read alike that a counterexample's samples all get their positions, once each. The tests compare drawn calls with a slow model.

@@ -70,6 +70,19 @@ test "trust decides which weight is set aside" {
   expect sifting.order == order
 }
 
+test "README.md's weights are trusted as it shows" {
+  weights = [50, 100, 104, 108]
+  sifting = laws.sift(
+    weights,
+    (a, b) => a == b,
+    compare_weights,
+    _ => 0,
+    :weak,
+    is_trusted: grams => grams > 100,
+  )
+  expect sifting.kept_values() == [50, 104, 108]
+}
+
 test "trusting a sample may mean that more are set aside" {
   expect "{sift_trusting([50, 100, 104, 108], compare_weights, :total, [104])}" == """
     Set aside 2 of 4 samples. The order of the rest is total.
