@@ -1,6 +1,8 @@
 // Counts the conflicts that each sample is in, and sets samples aside until there are none.
 //
 // A conflict is a law and a set of different samples that breaks it, however they're arranged.
+part proofs/conflicts
+
 import ./answers { Answers }
 import ./blame
 import ./definitions { Law }
@@ -39,15 +41,50 @@ pub spec fn is_rising(size: Int, samples: [Size]) -> Bool {
   }
 }
 
+pub spec fn is_trusted(trusted: [Bool], sample: Size) -> Bool {
+  sample < trusted.size and trusted[sample]
+}
+
+pub spec fn are_trusted(trusted: [Bool], samples: [Size]) -> Bool {
+  every sample in samples { is_trusted(trusted, sample) }
+}
+
+// No untrusted sample comes after a trusted one.
+pub spec fn has_trusted_last(trusted: [Bool], aside: [Size]) -> Bool {
+  every j in 0..aside.size {
+    every i in 0..j {
+      if is_trusted(trusted, aside[i]) { is_trusted(trusted, aside[j]) }
+    }
+  }
+}
+
+// Even if all the trusted samples joined the kept ones, no conflict would hold an untrusted one.
+pub spec fn leave_room(
+  answers: Answers,
+  laws: [SiftingLaw],
+  trusted: [Bool],
+  kept: [Size],
+) -> Bool {
+  every law in laws {
+    every positions: List<Size> {
+      if tallies.breaks(answers, law, positions)
+          and positions.all(position => kept.has(position) or is_trusted(trusted, position)) {
+        are_trusted(trusted, positions)
+      }
+    }
+  }
+}
+
 // Returns the samples that are left, in their own order, and those that were set aside, in turn.
 pub fn remove_all(
   answers: Answers,
   laws: [SiftingLaw],
   trusted: [Bool],
 ) -> (List<Size>, List<Size>) {
-  proved require not laws.has(:checked(:no_cycles))
+  proved require not laws.has(:checked(:no_cycles)) and trusted.size == answers.size
   claim is_split(answers.size, result.0, result.1)
   claim are_free(answers, laws, result.0)
+  claim leave_room(answers, laws, trusted, result.0) and has_trusted_last(trusted, result.1)
 
   var kept = List<Size>(), conflicts_by_sample = List.filled(answers.size, 0)
   for sample in 0..answers.size {
@@ -70,6 +107,19 @@ pub fn remove_all(
   while find_next(kept, conflicts_by_sample, trusted) is some(at) {
     invariant is_split(answers.size, kept, aside)
     invariant are_counts(answers, laws, kept, conflicts_by_sample)
+    invariant has_trusted_last(trusted, aside)
+
+    // Once a trusted sample has gone, the untrusted ones that are left stay out of every conflict.
+    invariant if aside.any(sample => is_trusted(trusted, sample)) {
+      only_trusted_count(trusted, kept, conflicts_by_sample)
+        and leave_room(answers, laws, trusted, kept)
+    }
+
+    prove if trusted[kept[at]] and not aside.any(sample => is_trusted(trusted, sample)) {
+      leave_room(answers, laws, trusted, kept)
+    } by {
+      no_count_leaves_room(answers, laws, trusted, kept, conflicts_by_sample)
+    }
 
     spec before = kept
     sample = kept.remove(at)
@@ -95,13 +145,20 @@ spec fn are_counts(answers: Answers, laws: [SiftingLaw], kept: [Size], by_sample
   }
 }
 
+spec fn only_trusted_count(trusted: [Bool], kept: [Size], by_sample: [Int]) -> Bool {
+  every sample in kept {
+    is_trusted(trusted, sample) or (sample < by_sample.size and by_sample[sample] <= 0)
+  }
+}
+
 // Returns where in `kept` the next sample to set aside is, or none if there are no conflicts.
 //
 // Trusted samples go only when the conflicts that are left hold no others. As they go last, they're
 // tried first in putting back, so no untrusted sample can return in the place of one.
 fn find_next(kept: [Size], by_sample: [Int], trusted: [Bool]) -> Size? {
+  proved require every sample in kept { sample < by_sample.size and sample < trusted.size }
   claim if result is some(at) {
-    at < kept.size
+    at < kept.size and trusted[kept[at]] == only_trusted_count(trusted, kept, by_sample)
   } else {
     every sample in kept { by_sample[sample] <= 0 }
   }
@@ -114,7 +171,7 @@ fn find_next(kept: [Size], by_sample: [Int], trusted: [Bool]) -> Size? {
 // candidate is in any.
 fn find_worst(kept: [Size], by_sample: [Int], is_candidate: pure fn(Size) -> Bool) -> Size? {
   claim if result is some(at) {
-    at < kept.size
+    at < kept.size and is_candidate(kept[at]) and by_sample[kept[at]] > 0
   } else {
     every sample in kept {
       if is_candidate(sample) { by_sample[sample] <= 0 }
@@ -123,7 +180,9 @@ fn find_worst(kept: [Size], by_sample: [Int], is_candidate: pure fn(Size) -> Boo
 
   var worst: Size? = none, most = 1
   for at, sample in kept {
-    invariant if worst is none {
+    invariant if worst is some(found) {
+      found < at and is_candidate(kept[found]) and by_sample[kept[found]] == most and most > 0
+    } else {
       most == 1 and every earlier in kept[..at] {
         if is_candidate(earlier) { by_sample[earlier] <= 0 }
       }

@@ -2,7 +2,7 @@
 part proofs/sieve
 
 import ./answers { Answers, is_part }
-import ./conflicts { is_rising, is_split }
+import ./conflicts { are_trusted, has_trusted_last, is_rising, is_split, is_trusted, leave_room }
 import ./cycles
 import ./definitions { Law }
 import ./kinds { OrderKind }
@@ -44,6 +44,32 @@ pub spec fn has_first_reason(
     }
 }
 
+// The sample breaks the law alone or with kept samples, and all of those are trusted.
+pub spec fn breaks_among_trusted(
+  answers: Answers,
+  law: SiftingLaw,
+  trusted: [Bool],
+  sample: Size,
+  kept: [Size],
+) -> Bool {
+  any positions: List<Size> {
+    accuses(answers, law, positions, sample, kept) and are_trusted(trusted, positions)
+  }
+}
+
+// If the sample is trusted, it couldn't be kept even if all the untrusted ones were gone.
+pub spec fn respects_trust(
+  answers: Answers,
+  weakest: OrderKind,
+  trusted: [Bool],
+  kept: [Size],
+  sample: Size,
+) -> Bool {
+  not is_trusted(trusted, sample) or any law: SiftingLaw {
+    needs.is_needed(law, weakest) and breaks_among_trusted(answers, law, trusted, sample, kept)
+  }
+}
+
 // Returns the samples that are kept, in their own order, and the others as they were set aside.
 // `trusted` says for each sample whether it's trusted.
 pub fn separate(
@@ -51,14 +77,19 @@ pub fn separate(
   weakest: OrderKind,
   trusted: [Bool],
 ) -> (List<Size>, List<SetAside>) {
+  proved require trusted.size == answers.size
   claim is_split(answers.size, result.0, result.1.map(sample => sample.position))
   claim are_sound(answers, weakest, result.0)
   claim every sample in result.1 { has_first_reason(answers, weakest, result.0, sample) }
+  claim every sample in result.1 {
+    respects_trust(answers, weakest, trusted, result.0, sample.position)
+  }
+
   claim if textbook.meets(answers, weakest) { result.1.is_empty() }
 
   laws = conflicts.laws_at_stake(answers, needs.laws_for(weakest))
   var (kept, aside) = conflicts.remove_all(answers, laws, trusted)
-  put_back(answers, laws, edit kept, edit aside)
+  put_back(answers, laws, trusted, edit kept, edit aside)
 
   // The reasons are found last, since a sample that was put back later may give an earlier one.
   var set_aside = List<SetAside>()
@@ -81,15 +112,32 @@ pub fn separate(
 }
 
 // Puts back each sample that makes no conflict with those kept by then, the most recent first.
-fn put_back(answers: Answers, laws: [SiftingLaw], edit kept: List<Size>, edit aside: List<Size>) {
+fn put_back(
+  answers: Answers,
+  laws: [SiftingLaw],
+  trusted: [Bool],
+  edit kept: List<Size>,
+  edit aside: List<Size>,
+) {
   proved require needs.are_in_order(laws) and not laws.has(:checked(:no_cycles))
   proved require is_split(answers.size, kept, aside) and are_free(answers, laws, kept)
+  proved require leave_room(answers, laws, trusted, kept) and has_trusted_last(trusted, aside)
   claim is_split(answers.size, kept, aside) and are_free(answers, laws, kept)
   claim every sample in aside { not can_join(answers, laws, sample, kept) }
+  claim every sample in aside { is_fairly_refused(answers, laws, trusted, sample, kept) }
 
   for at in reverse 0..aside.size {
     invariant are_free(answers, laws, kept)
     invariant every i in at..aside.size { not can_join(answers, laws, aside[i], kept) }
+    invariant every i in at..aside.size {
+      is_fairly_refused(answers, laws, trusted, aside[i], kept)
+    }
+
+    // No untrusted sample is put back until every trusted one has been tried.
+    invariant has_trusted_last(trusted, aside[..at])
+    invariant if at > 0 and is_trusted(trusted, aside[at - 1]) {
+      leave_room(answers, laws, trusted, kept)
+    }
 
     if reasons.first_reason(answers, laws, aside[at], kept) is not none { continue }
     kept = reasons.joined(kept, aside.remove(at))
@@ -98,4 +146,15 @@ fn put_back(answers: Answers, laws: [SiftingLaw], edit kept: List<Size>, edit as
 
 spec fn can_join(answers: Answers, laws: [SiftingLaw], sample: Size, kept: [Size]) -> Bool {
   every law in laws { reasons.is_clear(answers, law, sample, kept) }
+}
+
+spec fn is_fairly_refused(
+  answers: Answers,
+  laws: [SiftingLaw],
+  trusted: [Bool],
+  sample: Size,
+  kept: [Size],
+) -> Bool {
+  not is_trusted(trusted, sample)
+    or any law in laws { breaks_among_trusted(answers, law, trusted, sample, kept) }
 }

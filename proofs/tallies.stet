@@ -115,7 +115,7 @@ pub proof fn total_without(
 }
 
 // A conflict is counted if each of its samples is chosen or among the rest.
-proof fn conflict_is_counted(
+pub proof fn conflict_is_counted(
   answers: Answers,
   law: SiftingLaw,
   member: Int,

@@ -1,0 +1,31 @@
+// An untrusted sample whose count is zero stands in the way of no trusted one.
+part of conflicts
+
+proof fn no_count_leaves_room(
+  answers: Answers,
+  laws: [SiftingLaw],
+  trusted: [Bool],
+  kept: [Size],
+  by_sample: [Int],
+) {
+  require not laws.has(:checked(:no_cycles))
+  require are_counts(answers, laws, kept, by_sample), only_trusted_count(trusted, kept, by_sample)
+  require every sample in 0..answers.size {
+    if is_trusted(trusted, sample) { kept.has(sample) }
+  }
+
+  claim leave_room(answers, laws, trusted, kept)
+
+  prove every law in laws {
+    every positions: List<Size> {
+      every member in positions {
+        if tallies.breaks(answers, law, positions)
+            and positions.all(position => kept.has(position)) {
+          is_trusted(trusted, member)
+        }
+      }
+    }
+  } by {
+    tallies.conflict_is_counted(answers, law, member, [], positions, kept)
+  }
+}
