@@ -157,13 +157,14 @@ About the counts:
 - The `suspects` are just the samples that are in violations, each with the number that it's in. Those in more come first, and those in as many are in the samples' order.
 - Listing the samples in another order changes no law's count, and no sample's.
 
-About sifting:
+About sifting, whichever samples you trust:
 - Each sample is either kept or aside, once, and the kept ones are in your order.
 - The kept samples, checked by themselves, meet the kind that you need, and that check gives the same `order`.
 - No sample is set aside needlessly. Its reason holds it and otherwise only kept samples, each once, and breaks a law that you need when your functions are called again.
 - Cycles apart, the sample breaks no earlier law that you need, alone or with kept samples, and that law has no earlier such counterexample.
 - A reason's `calls` are on its own samples, and have the answers that your functions give. None is missing.
 - If your samples already meet the kind, none is set aside.
+- A sample that you trust is never set aside for the sake of one that you don't. It's kept unless it breaks a law that you need, alone or with kept samples that you also trust.
 
 About the text of a report or a sifting, whatever `show` returns:
 - No value adds a line feed or any other of the control characters that are listed above, so the number of lines depends only on the findings and the number of suspects, or on the reasons.
@@ -172,13 +173,12 @@ About the text of a report or a sifting, whatever `show` returns:
 - A counterexample's paragraph has a line for each call, with each argument by its own name and then the answer.
 - Two different calls of one counterexample never read alike up to their closing parenthesis.
 
-The proofs are checked for Int samples with any three functions and any pure `show` (see proved.stet), and cover the calls that return. The code never looks inside a sample, so other types take the same path. `stet prove` on your own program proves a few of these claims again, which took about 20 s the first time, or 50 s for a program that also sifts.
+The proofs are checked for Int samples with any three functions, any `is_trusted` and any pure `show` (see proved.stet), and cover the calls that return. The code never looks inside a sample, so other types take the same path. `stet prove` on your own program proves a few of these claims again, which took about 20 s the first time, or 50 s for a program that also sifts.
 
 ## What's only tested
 - That a check or a sifting always ends, and never panics unless your functions do. Indexes, lookups and counters are checked at run time where they aren't proved. The tests compare reports and siftings with slow models, and go up to 1,000 samples for a check and 2,000 for a sifting.
-- Which samples are chosen and put back, and in what order, and that a cycle never has to be a reason. The slow model lists every conflict, and has cycles of up to three samples among its reasons.
+- Which samples are chosen and put back, with or without trust, and in what order, and that a cycle never has to be a reason. The slow model lists every conflict, and has cycles of up to three samples among its reasons.
 - That trusting no sample, or every one, gives the same result as leaving the function out.
-- That a trusted sample is never set aside for the sake of an untrusted one.
 - That `value(sample)` is the right sample's, and how long sifting takes.
 - That a name is the written form of the right sample's text, that its escapes are spelled just as above, that it has a position only when it needs one, and that the first line and the lists of samples put each value in its place. The tests read drawn texts back from reports, and awkward ones from siftings.
 - That it's just when two of its calls would read alike that a counterexample's samples all get their positions, once each. The tests compare drawn calls with a slow model.

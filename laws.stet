@@ -149,11 +149,16 @@ pub fn sift<T>(
   is_trusted: pure fn(T) -> Bool = trust_nothing,
 ) -> Sifting<T> {
   spec given = Answers.tabulate(old samples, equal, compare, hash)
+  spec trusted = (old samples).map(is_trusted)
 
   claim identical(result.samples, old samples)
   claim conflicts.is_split(given.size, result.kept, result.set_aside.map(sample => sample.position))
   claim every sample in result.set_aside {
     sieve.has_first_reason(given, weakest, result.kept, sample)
+  }
+
+  claim every sample in result.set_aside {
+    sieve.respects_trust(given, weakest, trusted, result.kept, sample.position)
   }
 
   claim if textbook.meets(given, weakest) { result.set_aside.is_empty() }

@@ -21,11 +21,13 @@ pub data Functions {
   equalities: Set<(Int, Int)>,
   comparisons: Map<(Int, Int), Ordering>,
   hashes: Map<Int, u64>,
+  trusted: Set<Int>,
 }
 
 fn Functions.equal(self, a: Int, b: Int) -> Bool { @equalities.has((a, b)) }
 fn Functions.compare(self, a: Int, b: Int) -> Ordering { @comparisons.get((a, b)) else :unordered }
 fn Functions.hash(self, a: Int) -> u64 { @hashes.get(a) else 0 }
+fn Functions.trust(self, a: Int) -> Bool { @trusted.has(a) }
 
 fn Functions.break_law(self, law: Law, values: [Int]) -> Bool {
   law.is_broken_by(values, (a, b) => @equal(a, b), (a, b) => @compare(a, b), a => @hash(a))
@@ -260,6 +262,16 @@ fn Functions.sift(self, samples: [Int], weakest: OrderKind) -> Sifting<Int> {
     sieve.has_first_reason(answers, weakest, result.kept, sample)
   }
 
+  claim every sample in result.set_aside {
+    sieve.respects_trust(
+      answers,
+      weakest,
+      samples.map(a => @trust(a)),
+      result.kept,
+      sample.position,
+    )
+  }
+
   claim if textbook.meets(answers, weakest) { result.set_aside.is_empty() }
   claim every rest: Answers {
     if is_part(answers, rest, result.kept) {
@@ -271,7 +283,14 @@ fn Functions.sift(self, samples: [Int], weakest: OrderKind) -> Sifting<Int> {
     if is_table_of(given, self, samples) { identical(given, answers) }
   }
 
-  laws.sift(samples, (a, b) => @equal(a, b), (a, b) => @compare(a, b), a => @hash(a), weakest)
+  laws.sift(
+    samples,
+    (a, b) => @equal(a, b),
+    (a, b) => @compare(a, b),
+    a => @hash(a),
+    weakest,
+    a => @trust(a),
+  )
 }
 
 // Sifts the samples, and then checks the kept ones by themselves.
@@ -348,6 +367,44 @@ pub fn reasons(functions: Functions, samples: [Int], weakest: OrderKind) -> Sift
   sifting
 }
 
+// The sample breaks a law that's needed, alone or with kept samples, and all of those are trusted.
+spec fn Functions.conflict_among_trusted(
+  self,
+  sifting: Sifting<Int>,
+  weakest: OrderKind,
+  sample: Size,
+) -> Bool {
+  any law: SiftingLaw, positions: List<Size> {
+    needs.is_needed(law, weakest)
+      and are_with_kept(sifting, sample, positions)
+      and positions.all(i => @trust(sifting.samples[i]))
+      and @break_sifting_law(law, positions.map(i => sifting.samples[i]))
+  }
+}
+
+pub fn trusted_samples(functions: Functions, samples: [Int], weakest: OrderKind) -> Sifting<Int> {
+  claim result.samples == samples
+
+  // A trusted sample is never set aside for the sake of an untrusted one.
+  claim every sample, value in samples {
+    if functions.trust(value) and not result.kept.has(sample) {
+      functions.conflict_among_trusted(result, weakest, sample)
+    }
+  }
+
+  sifting = functions.sift(samples, weakest)
+  spec answers = functions.tabulate(samples)
+  prove every sample, value in samples {
+    if functions.trust(value) and not sifting.kept.has(sample) {
+      functions.conflict_among_trusted(sifting, weakest, sample)
+    }
+  } by {
+    trusted_conflict_replays(answers, functions, sifting, weakest, sample)
+  }
+
+  sifting
+}
+
 // The table of texts stands for any `show`.
 pub fn described(report: Report<Int>, texts: Map<Int, Text>) -> Text {
   claim wording.has_lines(result, wording.line_count(report.findings, report.suspects.size))
@@ -401,5 +458,31 @@ proof fn sifting_replay_agrees(
 
   if law is :checked(checked) {
     replay_agrees(answers, functions, samples, checked, positions)
+  }
+}
+
+proof fn trusted_conflict_replays(
+  answers: Answers,
+  functions: Functions,
+  sifting: Sifting<Int>,
+  weakest: OrderKind,
+  sample: Size,
+) {
+  spec trusted = sifting.samples.map(a => functions.trust(a))
+
+  require is_table_of(answers, functions, sifting.samples), conflicts.is_trusted(trusted, sample)
+  require sieve.respects_trust(answers, weakest, trusted, sifting.kept, sample)
+
+  claim functions.conflict_among_trusted(sifting, weakest, sample)
+
+  prove every law: SiftingLaw, positions: List<Size> {
+    if needs.is_needed(law, weakest)
+        and tallies.breaks(answers, law, positions)
+        and are_with_kept(sifting, sample, positions)
+        and conflicts.are_trusted(trusted, positions) {
+      functions.conflict_among_trusted(sifting, weakest, sample)
+    }
+  } by {
+    sifting_replay_agrees(answers, functions, sifting.samples, law, positions)
   }
 }

@@ -37,6 +37,9 @@ fn main() {
     Log.line("showing {x}")
     "{x}"
   }))
+
+  trusting = laws.sift(words, (a, b) => a == b, (_, _) => :tied, _ => 0, :total, a => a.has('t'))
+  Console.print("{trusting}")
 }
 END
 stet prove
