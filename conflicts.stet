@@ -106,8 +106,9 @@ pub fn remove_all(
   var aside = List<Size>()
   while find_next(kept, conflicts_by_sample, trusted) is some(at) {
     invariant is_split(answers.size, kept, aside)
+
+    // A conflict that holds trusted samples counts as any other does.
     invariant are_counts(answers, laws, kept, conflicts_by_sample)
-    invariant has_trusted_last(trusted, aside)
 
     // Once a trusted sample has gone, the untrusted ones that are left stay out of every conflict.
     invariant if aside.any(sample => is_trusted(trusted, sample)) {

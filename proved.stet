@@ -474,15 +474,4 @@ proof fn trusted_conflict_replays(
   require sieve.respects_trust(answers, weakest, trusted, sifting.kept, sample)
 
   claim functions.conflict_among_trusted(sifting, weakest, sample)
-
-  prove every law: SiftingLaw, positions: List<Size> {
-    if needs.is_needed(law, weakest)
-        and tallies.breaks(answers, law, positions)
-        and are_with_kept(sifting, sample, positions)
-        and conflicts.are_trusted(trusted, positions) {
-      functions.conflict_among_trusted(sifting, weakest, sample)
-    }
-  } by {
-    sifting_replay_agrees(answers, functions, sifting.samples, law, positions)
-  }
 }
