@@ -140,16 +140,18 @@ These rules apply to a report and to a sifting, and also to the text that your o
 Values can still look alike to the eye in other ways, such as similar letters or invisible characters that aren't on that list. A comma in a value can hide where an argument ends, as ` and ` can in the first line, and a value such as `#0 0` can pass for one with a position in front. The positions settle it: a counterexample's are on its `At` line, and the first line's are in `limiting_pair`.
 
 ## What's proved
+These hold whenever a check or a sifting returns. They're proved for Int samples, with any `equal`, `compare`, `hash` and `is_trusted`, and any pure `show` (see proved.stet). The code never looks inside a sample, so other types take the same path.
+
 About the findings:
 - Every counterexample breaks the law that it names when the functions are called on it again, and it never uses one sample twice.
-- If some different samples break a law, that law is reported once, with the counterexample that has the earliest first position, then the earliest second, and so on.
-- If the samples have an ordering cycle, one is reported, and none among them is shorter, or as short and earlier in that same way.
+- If some different samples break a law, that law is reported once, with its earliest counterexample. That's the one with the lowest first position, then the lowest second, and so on.
+- If the samples have an ordering cycle, a shortest one is reported, and of several, the earliest.
 - A finding's `calls` are on its own samples, and have the answers that your functions give. None is missing, since any functions that gave those answers would break the law.
 - A report has no findings exactly when, on the samples, equality is an equivalence, the comparison is an order in which equal values tie, and equal values have one hash. So a hash that unequal values share is never a fault.
 
 About the verdict:
 - The order is called total, weak, partial or broken exactly when it is so on the samples, by the definitions in textbook.stet.
-- There's a `limiting_pair` exactly when the order is weak or partial. Your functions say that its samples tie without being equal, or that they're unordered, respectively.
+- There's a `limiting_pair` exactly when the order is weak or partial. If it's weak, those samples tie without being equal, and if it's partial, they're unordered.
 - `meets(kind)` is true, and `objections(kind)` is empty, exactly when no law is broken and the order is of that kind or a stronger one. Then equal samples tie and have one hash. For `:weak` or `:total`, the comparison is also what std's sorts ask for, on the samples.
 
 About the counts:
@@ -160,20 +162,22 @@ About the counts:
 About sifting, whichever samples you trust:
 - Each sample is either kept or aside, once, and the kept ones are in your order.
 - The kept samples, checked by themselves, meet the kind that you need, and that check gives the same `order`.
-- No sample is set aside needlessly. Its reason holds it and otherwise only kept samples, each once, and breaks a law that you need when your functions are called again.
-- Cycles apart, the sample breaks no earlier law that you need, alone or with kept samples, and that law has no earlier such counterexample.
+- No sample that's aside could be added to the kept ones. Its reason holds it and otherwise only kept samples, each once, and breaks a law that you need when your functions are called again.
+- A sample's reason is the first law that you need and that it breaks, alone or with kept samples, and the earliest such counterexample. `no_cycles` isn't counted among those laws.
 - A reason's `calls` are on its own samples, and have the answers that your functions give. None is missing.
 - If your samples already meet the kind, none is set aside.
-- A sample that you trust is never set aside for the sake of one that you don't. It's kept unless it breaks a law that you need, alone or with kept samples that you also trust.
+- A sample that you trust is never set aside for the sake of one that you don't. It's kept unless it breaks a law that you need, alone or with kept samples that you also trust. Its reason may show another conflict, which holds an untrusted sample.
 
-About the text of a report or a sifting, whatever `show` returns:
-- No value adds a line feed or any other of the control characters that are listed above, so the number of lines depends only on the findings and the number of suspects, or on the reasons.
-- A text's written form, with any quotes and escapes, reads back as that text, so no other text is written the same way. That each mention uses this form is only tested.
+About the whole text of a report or a sifting, whatever `show` returns:
+- No value adds a line, or any of the control characters that are listed above.
+
+About the parts from which that text is put together. **That the text uses these parts, with the right samples and calls in each place, is only tested.**
+- A value's written form, with any quotes and escapes, reads back as its text, so no other text is written the same way.
 - The different samples of one counterexample, or of a report's first line, get different names. No name is empty, or begins or ends with a space.
 - A counterexample's paragraph has a line for each call, with each argument by its own name and then the answer.
 - Two different calls of one counterexample never read alike up to their closing parenthesis.
 
-The proofs are checked for Int samples with any three functions, any `is_trusted` and any pure `show` (see proved.stet), and cover the calls that return. The code never looks inside a sample, so other types take the same path. `stet prove` on your own program proves a few of these claims again, which took about 20 s the first time, or 50 s for a program that also sifts.
+`stet prove` on your own program proves a few of these claims again, which took about 20 s the first time, or 50 s for a program that also sifts.
 
 ## What's only tested
 - That a check or a sifting always ends, and never panics unless your functions do. Indexes, lookups and counters are checked at run time where they aren't proved. The tests compare reports and siftings with slow models, and go up to 1,000 samples for a check and 2,000 for a sifting.
@@ -183,6 +187,6 @@ The proofs are checked for Int samples with any three functions, any `is_trusted
 - That a name is the written form of the right sample's text, that its escapes are spelled just as above, that it has a position only when it needs one, and that the first line and the lists of samples put each value in its place. The tests read drawn texts back from reports, and awkward ones from siftings.
 - That it's just when two of its calls would read alike that a counterexample's samples all get their positions, once each. The tests compare drawn calls with a slow model.
 - That the text gives the report's or the sifting's own verdict, counts and positions, with its paragraphs in order. The tests read them back from drawn reports and siftings.
-- The rest of the text, by examples. Each law has one, for its statement and the order of its calls.
+- The rest of the text, by examples. Each law has one, for its statement, which calls it shows, and their order.
 - That a report with findings always has suspects, and that `objections` gives the whole text when it isn't empty.
 - `Ordering.of`, `of_sign` and `of_before`, by examples.
