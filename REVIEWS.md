@@ -22,3 +22,23 @@ README.md or NOTES.md already names the first three.
 The claims bear out what README.md says of the findings, the verdict, the counts and sifting.
 
 It said too much about the text. Only the number of lines and the absence of control characters are proved of the whole text, and the other claims are about the helpers that write its parts. In a copy, I made the first line name one sample twice, and each counterexample repeat its first call in place of the others. Every claim was still proved, though 27 tests failed. README.md now says which part is only tested.
+
+## 2027-01-07, a second look, where the first didn't go
+I found no bug.
+
+### What I tried
+Each of these was a separate project that imports the package.
+- 4,000 drawn tables of 13 to 48 samples, with and without trust. Their shortest cycles had up to 45 steps, and 1,278 of them had a sample put back. Every counterexample, count, suspect, kept value and reason matched my own model in Python.
+- README.md's first example and its example of trust in a user's `stet test`, and tests there on generated lists of numbers, texts and floats.
+- Sixteen types in one program, such as sets, trees, decimals, durations, empty records and a type with its own `text`. Its functions loop, recurse, can panic or read a map. It proves and releases, as does a program under `must only panic explicitly`.
+- Every Unicode character as part of a value, against README.md's rules for quotes and escapes, and values of 5 MB.
+- Forty siftings in tasks at the same time, which gave the same texts as one at a time. Builds for JavaScript, WebAssembly and Python gave the same text as each other.
+- The package before and after the ticket. Calls by label, through a generic wrapper, in a constant and inside another check printed the same. Six comparisons on 500 samples took about as long.
+- Nineteen comparisons on 600 samples, with a sound and a faulty equality, and three kinds of trust. Sifting took at most 3.5 times as long as the check. Four comparisons on 2,000 samples took at most 2.5 times as long, and 16 MB.
+
+### For the owner to decide
+README.md names or hints at each of these.
+1. **A panic doesn't say which samples caused it.** README.md advises including extremes. Check 50, 100, `Int.max_value()` and `Int.min_value()` with its own `compare`, and the test stops with an overflow at the line of `a - b`. It names no values, and there's no report. Should a panic name its samples?
+2. **Trusting one odd sample can set nearly all the others aside.** Take 0 to 99 in their usual order, except that 0 ties with every number, and need weak. With no trust, 99 are kept. If 0 is trusted, only 0 and 1 are. That follows the ticket, but is README.md's "may mean that more are set aside" warning enough?
+3. **README.md gives times only for an optimized build, though its main use is in a test.** Sift 0 to 999 with its `compare`, and need weak. A plain `stet test` gave up after 28 s, at its limit of steps, and advised `--optimized`, with which the test passed in 7 s. With 600 samples, the plain test passed in 6 s.
+4. **A user's first `stet prove` can take longer than README.md's 50 s.** For the program with sixteen types, it took two minutes, in one run.
