@@ -118,12 +118,24 @@ test "if trusted samples conflict among themselves, the one in the most conflict
   expect total.kept_values() == [50, 100, 108]
 }
 
-test "a trusted sample's reason may hold an untrusted one that was put back" {
+test "a trusted sample's reason is the first law that it breaks with trusted ones" {
+  // 104 also breaks ties_alike, which comes first, with 108 and the untrusted 100.
+  sifting = sift_trusting([100, 108, 104], compare_weights, :total, [104, 108])
+  expect sifting.kept_values() == [100, 108]
+  expect reasons_in(sifting) == [(2, :ties_equal, [1, 2])]
+}
+
+test "a trusted sample's reason passes over an untrusted one that was put back" {
   // 1 goes for the sake of 2, and 2 for the sake of 3. Then 1 is put back.
   sifting = sift_trusting([1, 3, 2], unless_adjacent, :weak, [3, 2])
   expect sifting.kept_values() == [1, 3]
-  expect reasons_in(sifting) == [(2, :all_ordered, [0, 2])]
+  expect reasons_in(sifting) == [(2, :all_ordered, [1, 2])]
 
   // 2 is set aside without 1 too.
   expect sift_trusting([3, 2], unless_adjacent, :weak, [3, 2]).kept_values() == [3]
+}
+
+test "an untrusted sample's reason is the earliest with any kept ones" {
+  sifting = sift_trusting([1, 3, 2], unless_adjacent, :weak, each<List<Int>>([3], []))
+  expect reasons_in(sifting) == [(2, :all_ordered, [0, 2])]
 }
