@@ -154,7 +154,7 @@ pub fn sift<T>(
   claim identical(result.samples, old samples)
   claim conflicts.is_split(given.size, result.kept, result.set_aside.map(sample => sample.position))
   claim every sample in result.set_aside {
-    sieve.has_first_reason(given, weakest, result.kept, sample)
+    sieve.has_first_reason(given, weakest, trusted, result.kept, sample)
   }
 
   claim every sample in result.set_aside {

@@ -259,7 +259,7 @@ fn Functions.sift(self, samples: [Int], weakest: OrderKind) -> Sifting<Int> {
     result.set_aside.map(sample => sample.position),
   )
   claim every sample in result.set_aside {
-    sieve.has_first_reason(answers, weakest, result.kept, sample)
+    sieve.has_first_reason(answers, weakest, samples.map(a => @trust(a)), result.kept, sample)
   }
 
   claim every sample in result.set_aside {
@@ -340,11 +340,20 @@ pub fn reasons(functions: Functions, samples: [Int], weakest: OrderKind) -> Sift
       )
   }
 
-  // It has no reason with an earlier law, or with that law and an earlier counterexample.
+  // The reason of a trusted sample holds only trusted ones.
+  claim every sample in result.set_aside {
+    if functions.trust(samples[sample.position]) {
+      every position in sample.reason.positions { functions.trust(samples[position]) }
+    }
+  }
+
+  // It has no such reason with an earlier law, or with that law and an earlier counterexample.
   claim every sample in result.set_aside {
     every law: SiftingLaw, positions: List<Size> {
       if needs.is_needed(law, weakest)
           and are_with_kept(result, sample.position, positions)
+          and (not functions.trust(samples[sample.position])
+            or positions.all(i => functions.trust(samples[i])))
           and functions.break_sifting_law(law, positions.map(i => samples[i])) {
         needs.rank(sample.reason.law) < needs.rank(law)
           or (sample.reason.law == law

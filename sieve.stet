@@ -24,20 +24,29 @@ pub spec fn are_sound(answers: Answers, weakest: OrderKind, kept: [Size]) -> Boo
   }
 }
 
-// The reason is the first needed law that the sample breaks, alone or with kept samples, and the
-// earliest such counterexample.
+// If the sample is trusted, so are all of these.
+spec fn are_as_trusted(trusted: [Bool], sample: Size, positions: [Size]) -> Bool {
+  not is_trusted(trusted, sample) or are_trusted(trusted, positions)
+}
+
+// The reason is the first needed law that the sample breaks, alone or with kept samples that are as
+// trusted as it is, and the earliest such counterexample.
 pub spec fn has_first_reason(
   answers: Answers,
   weakest: OrderKind,
+  trusted: [Bool],
   kept: [Size],
   sample: SetAside,
 ) -> Bool {
   reason = sample.reason
   needs.is_needed(reason.law, weakest)
     and accuses(answers, reason.law, reason.positions, sample.position, kept)
+    and are_as_trusted(trusted, sample.position, reason.positions)
     and reasons.are_evidence(answers, reason.law, reason.positions, reason.calls)
     and every law: SiftingLaw, positions: List<Size> {
-      if needs.is_needed(law, weakest) and accuses(answers, law, positions, sample.position, kept) {
+      if needs.is_needed(law, weakest)
+          and accuses(answers, law, positions, sample.position, kept)
+          and are_as_trusted(trusted, sample.position, positions) {
         needs.rank(reason.law) < needs.rank(law)
           or (reason.law == law and cycles.comes_no_later(reason.positions, positions))
       }
@@ -80,7 +89,10 @@ pub fn separate(
   proved require trusted.size == answers.size
   claim is_split(answers.size, result.0, result.1.map(sample => sample.position))
   claim are_sound(answers, weakest, result.0)
-  claim every sample in result.1 { has_first_reason(answers, weakest, result.0, sample) }
+  claim every sample in result.1 {
+    has_first_reason(answers, weakest, trusted, result.0, sample)
+  }
+
   claim every sample in result.1 {
     respects_trust(answers, weakest, trusted, result.0, sample.position)
   }
@@ -94,7 +106,9 @@ pub fn separate(
   // The reasons are found last, since a sample that was put back later may give an earlier one.
   var set_aside = List<SetAside>()
   for position in aside {
-    invariant every sample in set_aside { has_first_reason(answers, weakest, kept, sample) }
+    invariant every sample in set_aside {
+      has_first_reason(answers, weakest, trusted, kept, sample)
+    }
 
     reason = reasons.first_reason(answers, laws, position, kept) else {
       prove false  // The kept samples have only grown since this one was refused.

@@ -109,10 +109,12 @@ fn expect_modeled(sifting: Sifting<Int>, world: World, weakest: OrderKind, trust
   kept = world.values().filter(sample => not aside.has(sample))
   expect sifting.set_aside.map(sample => sifting.value(sample)) == aside
   expect sifting.kept_values() == kept
+  kept_trusted = kept.filter(sample => trusted.has(sample))
   for sample in sifting.set_aside {
     reason = sample.reason
+    others = if trusted.has(sample.position) { kept_trusted } else { kept }
     expect Break { law: reason.law, values: sifting.values(reason) } == breaks.first_where(each => {
-      each.values.has(sample.position) and each.is_among(kept + [sample.position])
+      each.values.has(sample.position) and each.is_among(others + [sample.position])
     })
 
     expect reason.calls.all(call => world.gives(call))
@@ -127,7 +129,6 @@ fn expect_modeled(sifting: Sifting<Int>, world: World, weakest: OrderKind, trust
   expect aside.is_empty() == world.check(world.values()).meets(weakest)
 
   // A trusted sample that's aside couldn't be kept even if all the untrusted ones were gone.
-  kept_trusted = kept.filter(sample => trusted.has(sample))
   for sample in aside.filter(sample => trusted.has(sample)) {
     expect not world.check(kept_trusted + [sample]).meets(weakest)
   }
