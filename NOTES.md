@@ -1,8 +1,7 @@
 # Notes
 
 ## Open questions about the spec
-- What should happen if the samples that I trust break a law by themselves, as a trusted NaN does? Keeping them all would break rule 11. For now, once no untrusted sample is in a conflict, the trusted one that's in the most is set aside, and of several, the last.
-- Should the reason of such a trusted sample hold only trusted ones? It always has a conflict of that kind, by rule 14. For now its reason is found as any other's is, so it may hold an untrusted sample that was put back later.
+None.
 
 ## Rules that must always hold
 1. Every counterexample breaks the law that it names when I call my functions on it again.
@@ -20,6 +19,7 @@
 13. If my samples already meet that kind, none is set aside.
 14. A sample that I trust is never set aside for the sake of one that I don't. If it's aside, it breaks a law that I need, alone or with kept samples that I trust.
 15. If I trust no sample, the result is the same as if I'd said nothing about trust.
+16. The reason of a sample that I trust holds only samples that I trust.
 
 ## Other rules
 - With no samples, nothing is broken and the order is total.

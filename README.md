@@ -125,9 +125,9 @@ sifting = laws.sift(weights, (a, b) => a == b, compare, _ => 0, :weak, is_truste
 expect sifting.kept_values() == [50, 104, 108]  // 100 is set aside, and not 108.
 ```
 
-Conflicts are counted as before, but the trusted samples are passed over when one is chosen. That may mean that more are set aside. Putting back and the reasons follow the same rules, and the text doesn't mark trusted samples. If you leave the function out, it's `laws.trust_nothing`.
+Conflicts are counted as before, but the trusted samples are passed over when one is chosen. That may mean that more are set aside. Putting back and the reasons of untrusted samples follow the same rules, and the text doesn't mark trusted samples. If you leave the function out, it's `laws.trust_nothing`.
 
-**A trusted sample can still be set aside if it breaks a law alone or with other trusted ones,** since the rest always have to meet the kind that you need. Once no untrusted sample is in a conflict, the trusted ones are chosen by the usual rule. The reason of such a sample is still its first counterexample, which may hold an untrusted sample that was put back later.
+**A trusted sample can still be set aside if it breaks a law alone or with other trusted ones,** since the rest always have to meet the kind that you need. Once no untrusted sample is in a conflict, the trusted ones are chosen by the usual rule. The reason of such a sample is the first law that it breaks alone or with kept samples that you also trust, and the earliest such counterexample.
 
 ## How values are written
 These rules apply to a report and to a sifting, and also to the text that your own `show` returns.
@@ -163,10 +163,10 @@ About sifting, whichever samples you trust:
 - Each sample is either kept or aside, once, and the kept ones are in your order.
 - The kept samples, checked by themselves, meet the kind that you need, and that check gives the same `order`.
 - No sample that's aside could be added to the kept ones. Its reason holds it and otherwise only kept samples, each once, and breaks a law that you need when your functions are called again.
-- A sample's reason is the first law that you need and that it breaks, alone or with kept samples, and the earliest such counterexample. `no_cycles` isn't counted among those laws.
+- A sample's reason is the first law that you need and that it breaks, alone or with kept samples, and the earliest such counterexample. For a sample that you trust, only the kept samples that you trust count, so its reason holds no others. `no_cycles` isn't counted among those laws.
 - A reason's `calls` are on its own samples, and have the answers that your functions give. None is missing.
 - If your samples already meet the kind, none is set aside.
-- A sample that you trust is never set aside for the sake of one that you don't. It's kept unless it breaks a law that you need, alone or with kept samples that you also trust. Its reason may show another conflict, which holds an untrusted sample.
+- A sample that you trust is never set aside for the sake of one that you don't. It's kept unless it breaks a law that you need, alone or with kept samples that you also trust.
 
 About the whole text of a report or a sifting, whatever `show` returns:
 - No value adds a line, or any of the control characters that are listed above.

@@ -110,7 +110,7 @@ pub fn separate(
       has_first_reason(answers, weakest, trusted, kept, sample)
     }
 
-    reason = reasons.first_reason(answers, laws, position, kept) else {
+    reason = reasons.first_reason(answers, laws, position, peers_of(position, kept, trusted)) else {
       prove false  // The kept samples have only grown since this one was refused.
       panic("the sample has no reason to stay aside")
     }
@@ -123,6 +123,20 @@ pub fn separate(
   }
 
   (kept, set_aside)
+}
+
+// Returns the kept samples that this one's reason may hold. A trusted sample never stays aside for
+// an untrusted one, so naming one would point its owner at the wrong sample.
+fn peers_of(sample: Size, kept: [Size], trusted: [Bool]) -> List<Size> {
+  proved require is_rising(trusted.size, kept) and sample < trusted.size
+  claim is_rising(trusted.size, result) and every other in result { kept.has(other) }
+  claim every answers: Answers, law: SiftingLaw, positions: List<Size> {
+    accuses(answers, law, positions, sample, result)
+      == (accuses(answers, law, positions, sample, kept)
+        and are_as_trusted(trusted, sample, positions))
+  }
+
+  kept.filter(other => trusted[other] or not trusted[sample])
 }
 
 // Puts back each sample that makes no conflict with those kept by then, the most recent first.
