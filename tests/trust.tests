@@ -139,3 +139,98 @@ test "an untrusted sample's reason is the earliest with any kept ones" {
   sifting = sift_trusting([1, 3, 2], unless_adjacent, :weak, each<List<Int>>([3], []))
   expect reasons_in(sifting) == [(2, :all_ordered, [0, 2])]
 }
+
+test "the text ends with the trusted sample that stays aside" {
+  expect "{sift_trusting([100, 108, 104], compare_weights, :total, [104, 108])}" == """
+    Set aside 1 of 3 samples. The order of the rest is total.
+
+    Tied values must be equal (ties_equal, 1 set aside).
+      #2 104
+      At #1, #2:
+        compare(108, 104) is tied
+        equal(108, 104) is false
+
+    Trusted, but set aside:
+      #2 104
+    """
+}
+
+test "the text only speaks of trust if a trusted sample stays aside" {
+  expect "{sift_trusting([1, 3, 2], unless_adjacent, :weak, [3, 2])}".ends_with(
+    "is unordered\n\nTrusted, but set aside:\n  #2 2"
+  )
+
+  expect "{sift_trusting([1, 3, 2], unless_adjacent, :weak, each<List<Int>>([3], []))}" == """
+    Set aside 1 of 3 samples. The order of the rest is total.
+
+    No two values may be unordered (all_ordered, 1 set aside).
+      #2 2
+      At #0, #2:
+        compare(1, 2) is unordered
+    """
+}
+
+test "a trusted sample is named even if its law's paragraph has no room for it" {
+  sifting = sift_trusting(List.filled_by(20, i => 100 + i), compare_weights, :total, [104, 108])
+  expect sifting.kept_values() == [104, 113, 118]
+  expect reasons_in(sifting).has((8, :ties_equal, [4, 8]))
+  expect "{sifting}" == """
+    Set aside 17 of 20 samples. The order of the rest is total.
+
+    Tied values must compare alike with any other (ties_alike, 4 set aside).
+      #17 117
+      #16 116
+      #15 115
+      #14 114
+      At #13, #17, #18:
+        compare(113, 117) is tied
+        compare(117, 118) is tied
+        compare(113, 118) is less
+
+    Tied values must be equal (ties_equal, 13 set aside).
+      #11 111
+      #10 110
+      #9 109
+      #12 112
+      #5 105
+      and 8 more
+      At #11, #13:
+        compare(111, 113) is tied
+        equal(111, 113) is false
+
+    Trusted, but set aside:
+      #8 108
+    """
+}
+
+test "only the first five trusted samples are listed" {
+  numbers = List.filled_by(10, i => i)
+  untrusting = sift_trusting(numbers, (_, _) => :tied, :total, [])
+  trusting = sift_trusting(numbers, (_, _) => :tied, :total, numbers)
+  expect trusting.kept == [0] and trusting.set_aside == untrusting.set_aside
+  expect "{untrusting}" == """
+    Set aside 9 of 10 samples. The order of the rest is total.
+
+    Tied values must be equal (ties_equal, 9 set aside).
+      #9 9
+      #8 8
+      #7 7
+      #6 6
+      #5 5
+      and 4 more
+      At #0, #9:
+        compare(0, 9) is tied
+        equal(0, 9) is false
+    """
+  expect "{trusting}" == """
+    {untrusting}
+
+    Trusted, but set aside:
+      #9 9
+      #8 8
+      #7 7
+      #6 6
+      #5 5
+      and 4 more
+    """
+}
