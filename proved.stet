@@ -430,6 +430,25 @@ pub fn described_sifting(sifting: Sifting<Int>, texts: Map<Int, Text>) -> Text {
   sifting.describe(value => texts.get(value) else "")
 }
 
+// Sifts the samples, and puts that into words.
+pub fn trusted_losses(
+  functions: Functions,
+  samples: [Int],
+  weakest: OrderKind,
+  texts: Map<Int, Text>,
+) -> (Sifting<Int>, Text) {
+  // A trusted sample is never lost without a word.
+  claim every sample, value in samples {
+    if functions.trust(value) and not result.0.kept.has(sample) {
+      result.1.contains("\n\nTrusted, but set aside:\n")
+    }
+  }
+
+  sifting = functions.sift(samples, weakest)
+  text = sifting.describe(value => texts.get(value) else "")
+  (sifting, text)
+}
+
 spec fn is_table_of(answers: Answers, functions: Functions, samples: [Int]) -> Bool {
   answers.size == samples.size and every a in 0..samples.size {
     answers.hash(a) == functions.hash(samples[a]) and every b in 0..samples.size {

@@ -1,6 +1,6 @@
 // Compares sifting with a slow model, which lists every conflict and goes by the rules word for
 // word.
-import laws { Law, OrderKind, Ordering, Sifting, SiftingLaw }
+import laws { Law, OrderKind, Ordering, SetAside, Sifting, SiftingLaw }
 import random
 import ./model { World, nearly_lawful, numbers_in }
 
@@ -76,27 +76,38 @@ fn model_aside(samples: [Int], breaks: [Break], trusted: [Int]) -> List<Int> {
   aside.filter(sample => not kept.has(sample))
 }
 
-// The text gives the sifting's own counts, positions and reasons. Its samples have to be their own
-// positions.
-fn expect_faithful_text(sifting: Sifting<Int>) {
+// The numbers on each line of a list of these samples.
+fn rows_for(group: [SetAside]) -> List<List<Int>> {
+  var rows: List<List<Int>> = group.first_items(5).map(sample => [sample.position, sample.position])
+  if group.size > 5 { rows.push([group.size - 5]) }
+  rows
+}
+
+// The text gives the sifting's own counts, positions and reasons, and then any trusted samples that
+// are aside. Its samples have to be their own positions.
+fn expect_faithful_text(sifting: Sifting<Int>, trusted: [Int]) {
   paragraphs = "{sifting}".split_text("\n\n").map(part => part.lines())
   expect numbers_in(paragraphs[0][0]) == [sifting.set_aside.size, sifting.samples.size]
   expect paragraphs[0][0].ends_with(" is {sifting.order.name}.")
   groups = laws_needed(:total)
     .map(law => sifting.set_aside.filter(sample => sample.reason.law == law))
     .filter(group => not group.is_empty())
-  expect paragraphs.size == 1 + groups.size
+  lost = sifting.set_aside.filter(sample => trusted.has(sample.position))
+  expect paragraphs.size == 1 + groups.size + Int(not lost.is_empty())
   for at, group in groups {
     lines = paragraphs[at + 1]
     reason = group[0].reason
-    var rows: List<List<Int>> =
-      group.first_items(5).map(sample => [sample.position, sample.position])
-    if group.size > 5 { rows.push([group.size - 5]) }
+    var rows = rows_for(group)
     rows.push(sifting.values(reason))
     expect lines[0].ends_with("({reason.law.name()}, {group.size} set aside).")
     expect lines[1..1 + rows.size].map(line => numbers_in(line)) == rows
     expect lines.size == 1 + rows.size + reason.calls.size
   }
+
+  if lost.is_empty() { return }
+  ending = paragraphs[paragraphs.size - 1]
+  expect ending[0] == "Trusted, but set aside:"
+  expect ending[1..].map(line => numbers_in(line)) == rows_for(lost)
 }
 
 fn expect_model(world: World, weakest: OrderKind) {
@@ -120,7 +131,7 @@ fn expect_modeled(sifting: Sifting<Int>, world: World, weakest: OrderKind, trust
     expect reason.calls.all(call => world.gives(call))
   }
 
-  expect_faithful_text(sifting)
+  expect_faithful_text(sifting, trusted)
 
   // These ask the check, and not the model.
   rest = world.check(kept)
