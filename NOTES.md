@@ -1,7 +1,7 @@
 # Notes
 
 ## Open questions about the spec
-None.
+- May a `Sifting` have one more field? Its text can't tell of trusted samples unless it records them, so for now it has `trusted_aside`. A program needs no edit, unless it has a pattern that lists all four of a `Sifting`'s other fields, which then has to end with `..`.
 
 ## Rules that must always hold
 1. Every counterexample breaks the law that it names when I call my functions on it again.
@@ -20,6 +20,7 @@ None.
 14. A sample that I trust is never set aside for the sake of one that I don't. If it's aside, it breaks a law that I need, alone or with kept samples that I trust.
 15. If I trust no sample, the result is the same as if I'd said nothing about trust.
 16. The reason of a sample that I trust holds only samples that I trust.
+17. A sifting's text tells me whenever a sample that I trust stays aside.
 
 ## Other rules
 - With no samples, nothing is broken and the order is total.
@@ -36,5 +37,5 @@ None.
 - Samples that break two laws together are two conflicts, as they're two violations in the report.
 - A cycle is never a conflict or a reason, since a shortest one holds a violation of an earlier law.
 - A reason is found after the putting back, so it may hold a sample that was put back, and needn't be a conflict for which its sample was chosen.
-- Trusting every sample gives the same result as trusting none.
+- Trusting every sample keeps the same ones as trusting none, and gives the same reasons. But if any stay aside, the two siftings aren't `==`, since their `trusted_aside` and their texts differ.
 - A sifting's text writes numbers as the report does. Counts in the first line and the headings have commas, as in `1,200`, while positions and `and 1195 more` have none.

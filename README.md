@@ -98,6 +98,7 @@ Each law that's some sample's reason has a paragraph, with its first five sample
 | `kept`, `kept_values()` | The kept samples' positions and values, in your order. Positions are always those in your whole list. |
 | `order` | The kind of order that they have, which may be stronger than you need. |
 | `set_aside` | The other samples, in the order in which they were set aside. Each has a `position` and a `reason`, which has a `law`, and a counterexample's `positions` and `calls`. |
+| `trusted_aside` | The positions of those among them that you trust (see below), in the same order. |
 | `value(sample)`, `values(reason)` | The value of a sample that's aside, and those of a reason. `reason.law.is_broken_by(values, equal, compare, hash)` tries them again. |
 | `"{sifting}"`, `describe(show)` | The text. |
 
@@ -125,9 +126,16 @@ sifting = laws.sift(weights, (a, b) => a == b, compare, _ => 0, :weak, is_truste
 expect sifting.kept_values() == [50, 104, 108]  // 100 is set aside, and not 108.
 ```
 
-Conflicts are counted as before, but the trusted samples are passed over when one is chosen. That may mean that more are set aside. Putting back and the reasons of untrusted samples follow the same rules, and the text doesn't mark trusted samples. If you leave the function out, it's `laws.trust_nothing`.
+Conflicts are counted as before, but the trusted samples are passed over when one is chosen. That may mean that more are set aside. Putting back and the reasons of untrusted samples follow the same rules. If you leave the function out, it's `laws.trust_nothing`.
 
 **A trusted sample can still be set aside if it breaks a law alone or with other trusted ones,** since the rest always have to meet the kind that you need. Once no untrusted sample is in a conflict, the trusted ones are chosen by the usual rule. The reason of such a sample is the first law that it breaks alone or with kept samples that you also trust, and the earliest such counterexample.
+
+If any trusted sample stays aside, and only then, the text ends with one more paragraph. It lists the first five, in the order in which they were set aside, and counts the rest. They're still in their laws' paragraphs too, unmarked.
+
+```
+Trusted, but set aside:
+  #2 104
+```
 
 ## How values are written
 These rules apply to a report and to a sifting, and also to the text that your own `show` returns.
@@ -167,9 +175,11 @@ About sifting, whichever samples you trust:
 - A reason's `calls` are on its own samples, and have the answers that your functions give. None is missing.
 - If your samples already meet the kind, none is set aside.
 - A sample that you trust is never set aside for the sake of one that you don't. It's kept unless it breaks a law that you need, alone or with kept samples that you also trust.
+- `trusted_aside` has just the trusted samples that stay aside, in order.
 
 About the whole text of a report or a sifting, whatever `show` returns:
 - No value adds a line, or any of the control characters that are listed above.
+- If a sample that you trust stays aside, the sifting's text has a paragraph that's headed `Trusted, but set aside:`. That it comes last, lists the right samples and isn't there otherwise is only tested.
 
 About the parts from which that text is put together. **That the text uses these parts, with the right samples and calls in each place, is only tested.**
 - A value's written form, with any quotes and escapes, reads back as its text, so no other text is written the same way.
@@ -182,7 +192,7 @@ About the parts from which that text is put together. **That the text uses these
 ## What's only tested
 - That a check or a sifting always ends, and never panics unless your functions do. Indexes, lookups and counters are checked at run time where they aren't proved. The tests compare reports and siftings with slow models, and go up to 1,000 samples for a check and 2,000 for a sifting.
 - Which samples are chosen and put back, with or without trust, and in what order, and that a cycle never has to be a reason. The slow model lists every conflict, and has cycles of up to three samples among its reasons.
-- That trusting no sample, or every one, gives the same result as leaving the function out.
+- That trusting no sample gives the same result as leaving the function out, and that trusting every one only adds `trusted_aside` and its paragraph.
 - That `value(sample)` is the right sample's, and how long sifting takes.
 - That a name is the written form of the right sample's text, that its escapes are spelled just as above, that it has a position only when it needs one, and that the first line and the lists of samples put each value in its place. The tests read drawn texts back from reports, and awkward ones from siftings.
 - That it's just when two of its calls would read alike that a counterexample's samples all get their positions, once each. The tests compare drawn calls with a slow model.

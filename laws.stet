@@ -135,6 +135,8 @@ pub type Sifting<T> {
   pub readonly order: OrderKind,
   // The samples that stay aside, in the order in which they were set aside.
   pub readonly set_aside: List<SetAside>,
+  // The positions of the trusted ones among those, in the same order.
+  pub readonly trusted_aside: List<Size>,
 }
 
 // Sets samples aside so that the rest meet this kind of order. It begins with those in the most
@@ -161,6 +163,9 @@ pub fn sift<T>(
     sieve.respects_trust(given, weakest, trusted, result.kept, sample.position)
   }
 
+  claim result.trusted_aside == result.set_aside
+    .map(sample => sample.position)
+    .filter(position => conflicts.is_trusted(trusted, position))
   claim if textbook.meets(given, weakest) { result.set_aside.is_empty() }
 
   // The kept samples are judged by the table that they would have by themselves.
@@ -171,11 +176,13 @@ pub fn sift<T>(
   }
 
   answers = Answers.tabulate(samples, equal, compare, hash)
-  (kept, set_aside) = sieve.separate(answers, weakest, samples.map(is_trusted))
+  trust = samples.map(is_trusted)
+  (kept, set_aside) = sieve.separate(answers, weakest, trust)
   kept_answers = answers.among(kept)
   proof sieve.sound_samples_meet(answers, kept_answers, weakest, kept)
   (order, _) = kinds.classify_lawful(kept_answers)
-  Sifting { samples, kept, order, set_aside }
+  trusted_aside = set_aside.map(sample => sample.position).filter(position => trust[position])
+  Sifting { samples, kept, order, set_aside, trusted_aside }
 }
 
 // What `sift` goes by if it isn't told which samples to trust.
@@ -203,14 +210,15 @@ pub fn Sifting.values<T: Copy>(self, reason: Reason) -> List<T> {
 // Puts the sifting into words, and calls `show` for each value that it mentions.
 pub fn Sifting.describe(self, show: fn(T) -> Text) -> Text {
   // No value breaks a line, whatever `show` returns.
-  claim wording.has_lines(result, wording.sifting_line_count(@set_aside, needs.laws_for(:total)))
+  claim wording.has_lines(result, wording.sifting_line_count(@set_aside, @trusted_aside.size))
+  claim if not @trusted_aside.is_empty() { wording.has_trusted_paragraph(result) }
 
   wording.describe_sifting(self, show)
 }
 
 pub Sifting<T: Shown> is Shown {
   fn text(self) -> Text {
-    claim wording.has_lines(result, wording.sifting_line_count(@set_aside, needs.laws_for(:total)))
+    claim wording.has_lines(result, wording.sifting_line_count(@set_aside, @trusted_aside.size))
 
     @describe(value => "{value}")
   }

@@ -272,6 +272,10 @@ fn Functions.sift(self, samples: [Int], weakest: OrderKind) -> Sifting<Int> {
     )
   }
 
+  claim every sample in result.set_aside {
+    if @trust(samples[sample.position]) { result.trusted_aside.has(sample.position) }
+  }
+
   claim if textbook.meets(answers, weakest) { result.set_aside.is_empty() }
   claim every rest: Answers {
     if is_part(answers, rest, result.kept) {
@@ -424,7 +428,7 @@ pub fn described(report: Report<Int>, texts: Map<Int, Text>) -> Text {
 pub fn described_sifting(sifting: Sifting<Int>, texts: Map<Int, Text>) -> Text {
   claim wording.has_lines(
     result,
-    wording.sifting_line_count(sifting.set_aside, needs.laws_for(:total)),
+    wording.sifting_line_count(sifting.set_aside, sifting.trusted_aside.size),
   )
 
   sifting.describe(value => texts.get(value) else "")

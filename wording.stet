@@ -199,8 +199,14 @@ fn suspect_list<T>(report: Report<T>, show: fn(T) -> Text) -> Text {
   lines.join("\n")
 }
 
-// How many lines a sifting's text has, if it covers these laws. No sample's text has a say in it.
-pub spec fn sifting_line_count(set_aside: [SetAside], laws: [SiftingLaw]) -> Int {
+// How many lines a sifting's text has. No sample's text has a say in it.
+pub spec fn sifting_line_count(set_aside: [SetAside], trusted_count: Int) -> Int {
+  line_count_through(set_aside, needs.laws_for(:total))
+    + if trusted_count == 0 { 0 } else { 2 + min(trusted_count, 6) }
+}
+
+// This counts the first line, and the paragraphs of these laws.
+spec fn line_count_through(set_aside: [SetAside], laws: [SiftingLaw]) -> Int {
   1 + laws.sum(law => group_line_count(set_aside.filter(sample => sample.reason.law == law)))
 }
 
@@ -209,15 +215,20 @@ spec fn group_line_count(group: [SetAside]) -> Int {
   if group.size == 0 { 0 } else { 3 + min(group.size, 6) + group[0].reason.calls.size }
 }
 
+pub spec fn has_trusted_paragraph(text: [u8]) -> Bool {
+  text.contains("\n\nTrusted, but set aside:\n")
+}
+
 pub fn describe_sifting<T>(sifting: Sifting<T>, show: fn(T) -> Text) -> Text {
-  claim has_lines(result, sifting_line_count(sifting.set_aside, needs.laws_for(:total)))
+  claim has_lines(result, sifting_line_count(sifting.set_aside, sifting.trusted_aside.size))
+  claim if not sifting.trusted_aside.is_empty() { has_trusted_paragraph(result) }
 
   laws = needs.laws_for(:total)
   var paragraphs: List<Text> = [sifting_summary(sifting)]
   for done, law in laws {
     invariant has_lines(
       paragraphs.join("\n\n"),
-      sifting_line_count(sifting.set_aside, laws[..done]),
+      line_count_through(sifting.set_aside, laws[..done]),
     )
 
     group = sifting.set_aside.filter(sample => sample.reason.law == law)
@@ -225,10 +236,16 @@ pub fn describe_sifting<T>(sifting: Sifting<T>, show: fn(T) -> Text) -> Text {
     text = group_paragraph(group, position => show(sifting.samples[position]))
     proof one_more_paragraph(
       paragraphs,
-      sifting_line_count(sifting.set_aside, laws[..done]),
+      line_count_through(sifting.set_aside, laws[..done]),
       text,
       group_line_count(group) - 1,
     )
+    paragraphs.push(text)
+  }
+
+  if not sifting.trusted_aside.is_empty() {
+    text = trusted_paragraph(sifting.trusted_aside, position => show(sifting.samples[position]))
+    proof trusted_paragraph_shows(paragraphs, text)
     paragraphs.push(text)
   }
 
@@ -250,13 +267,35 @@ fn group_paragraph(group: [SetAside], text_at: fn(Size) -> Text) -> Text {
 
   reason = group[0].reason
   extent = "{group.size.with_commas()} set aside"
-  var lines: List<Text> = ["{reason.law.statement()} ({reason.law.name()}, {extent})."]
-  for sample in group.first_items(max_samples_listed) {
-    lines.push("  #{sample.position} {naming.legible(text_at(sample.position))}")
-  }
-
-  if group.size > max_samples_listed { lines.push("  and {group.size - max_samples_listed} more") }
-
+  title = "{reason.law.statement()} ({reason.law.name()}, {extent})."
+  lines = sample_list(title, group.map(sample => sample.position), text_at)
   names = unambiguous_names(reason.calls, Names.new(reason.positions, text_at))
   paragraph(lines, reason.positions, reason.calls, names)
+}
+
+fn trusted_paragraph(positions: [Size], text_at: fn(Size) -> Text) -> Text {
+  claim has_lines(result, 1 + min(positions.size, 6))
+  claim if not positions.is_empty() { result.starts_with("Trusted, but set aside:\n") }
+
+  lines = sample_list("Trusted, but set aside:", positions, text_at)
+  proof joined_lines(lines)
+  lines.join("\n")
+}
+
+// Returns the title, and then a line for each of the first few samples.
+fn sample_list(title: Str, positions: [Size], text_at: fn(Size) -> Text) -> List<Text> {
+  proved require is_one_line(title)
+  claim result.size == 1 + min(positions.size, 6) and result[0] == title
+  claim every line in result { is_one_line(line) }
+
+  var lines: List<Text> = [title]
+  for position in positions.first_items(max_samples_listed) {
+    lines.push("  #{position} {naming.legible(text_at(position))}")
+  }
+
+  if positions.size > max_samples_listed {
+    lines.push("  and {positions.size - max_samples_listed} more")
+  }
+
+  lines
 }

@@ -16,6 +16,15 @@ proof fn one_more_paragraph(paragraphs: [Text], count: Int, text: Text, added: I
   claim has_lines((paragraphs + [text]).join("\n\n"), count + 1 + added)
 }
 
+proof fn trusted_paragraph_shows(paragraphs: [Text], text: Text) {
+  require paragraphs.size > 0, text.starts_with("Trusted, but set aside:\n")
+  claim has_trusted_paragraph((paragraphs + [text]).join("\n\n"))
+
+  spec before = paragraphs.join("\n\n")
+  prove (paragraphs + [text]).join("\n\n") == before + "\n\n" + text
+  prove appears_at(before + "\n\n" + text, "\n\nTrusted, but set aside:\n", before.size)
+}
+
 proof fn positions_tell_calls_apart(first: Call, second: Call, names: Names) {
   require every position in arguments(first) + arguments(second) { names.is_positioned(position) }
   claim if asked(first, names) == asked(second, names) { is_same_call(first, second) }

@@ -218,6 +218,15 @@ test "any three awkward values can be told apart in a sifting" {
   }
 }
 
+test "a trusted sample that's aside can be read back" (text: Text) {
+  sifting = laws.sift([0], (_, _) => false, Ordering.of, _ => 0, :total, _ => true)
+  for shown in awkward + [text] {
+    lines = sifting.describe(_ => shown).lines()
+    expect lines.size == 9 and lines[7] == "Trusted, but set aside:"
+    expect lines[8].strip_prefix("  #0 ") is some(value) and reads_as(value, shown)
+  }
+}
+
 test "values that imitate each other's positions can be told apart" (seed: u64) {
   var rng = random.new(seed), texts: List<Text> = ["0", "0"]
   for _ in 0..rng.below(7) { texts.push(awkward[rng.below(awkward.size)]) }

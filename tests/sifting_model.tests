@@ -120,6 +120,8 @@ fn expect_modeled(sifting: Sifting<Int>, world: World, weakest: OrderKind, trust
   kept = world.values().filter(sample => not aside.has(sample))
   expect sifting.set_aside.map(sample => sifting.value(sample)) == aside
   expect sifting.kept_values() == kept
+  expect sifting.trusted_aside.map(position => Int(position))
+    == aside.filter(sample => trusted.has(sample))
   kept_trusted = kept.filter(sample => trusted.has(sample))
   for sample in sifting.set_aside {
     reason = sample.reason
@@ -229,12 +231,17 @@ test "sifting with some samples trusted matches the model" {
   }
 }
 
-test "trusting no sample, or every one, is the same as saying nothing about trust" {
+test "trusting no sample is the same as saying nothing, and trusting all only tells of those aside" {
   weakest = each(OrderKind.all)
   for seed in 0..300 {
     for world in worlds_from(u64(seed)) {
-      expect sift_trusting(world, weakest, []) == sift(world, weakest)
-      expect sift_trusting(world, weakest, world.values()) == sift(world, weakest)
+      plain = sift(world, weakest)
+      expect sift_trusting(world, weakest, []) == plain
+      trusting = sift_trusting(world, weakest, world.values())
+      expect trusting.samples == plain.samples and trusting.order == plain.order
+      expect trusting.kept == plain.kept and trusting.set_aside == plain.set_aside
+      expect trusting.trusted_aside == plain.set_aside.map(sample => sample.position)
+      expect "{trusting}".cut_text("\n\nTrusted, but set aside:\n").0 == "{plain}"
     }
   }
 }
