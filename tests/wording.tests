@@ -1,4 +1,5 @@
 import laws { Law, Ordering }
+import ./sifting { compare_weights }
 
 fn text_for(take samples: List<Int>, compare: pure fn(Int, Int) -> Ordering) -> Text {
   "{laws.check(samples, (a, b) => a == b, compare, u64.wrap)}"
@@ -11,6 +12,33 @@ test "a clean report is one line, which says why an order isn't total" {
     == "Checked 2 samples and found 0 broken laws. The order is weak, since 3 and -3 tie without being equal."
   expect text_for([3, 4], (a, b) => if a == b { :tied } else { :unordered })
     == "Checked 2 samples and found 0 broken laws. The order is partial, since 3 and 4 are unordered."
+}
+
+// Each sample ties with itself, and this is the answer for any other two.
+fn first_line_for(take samples: List<Text>, answer: Ordering) -> Text {
+  "{laws.check(samples, (a, b) => a == b, (a, b) => if a == b { :tied } else { answer }, _ => 0)}"
+}
+
+test "the first line has each sample's position, so that it's clear where one ends" {
+  opening = "Checked 2 samples and found 0 broken laws. The order is"
+  expect first_line_for(["a and b", "c"], :tied)
+    == "{opening} weak, since #0 a and b and #1 c tie without being equal."
+  expect first_line_for(["a", "b and c"], :tied)
+    == "{opening} weak, since #0 a and #1 b and c tie without being equal."
+  expect first_line_for(["", "x"], :unordered)
+    == "{opening} partial, since #0 \"\" and #1 x are unordered."
+}
+
+test "the first line's positions are those in the whole list" {
+  expect text_for([50, 100, 104], compare_weights)
+    == "Checked 3 samples and found 0 broken laws. The order is weak, since #1 100 and #2 104 tie without being equal."
+}
+
+test "the first line names a sample once if it doesn't equal itself" {
+  report = laws.check([1, 2, 3], (_, _) => false, Ordering.of, _ => 0)
+  expect report.limiting_pair == (0, 0)
+  expect "{report}".lines()[0]
+    == "Checked 3 samples and found 1 broken law. The order is weak, since #0 1 ties with itself but doesn't equal itself."
 }
 
 test "a cycle is shown step by step" {
