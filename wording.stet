@@ -40,8 +40,16 @@ pub fn describe<T>(report: Report<T>, show: fn(T) -> Text) -> Text {
   paragraphs.join("\n\n")
 }
 
+// The words come before a sample's name, and that begins with this position.
+spec fn introduces(line: [u8], words: [u8], position: Size) -> Bool {
+  line.contains(words + "#" + signed_decimal(position) + " ")
+}
+
 fn summary<T>(report: Report<T>, show: fn(T) -> Text) -> Text {
   claim not result.is_empty() and is_one_line(result)
+  claim if report.limiting_pair is some((a, b)) {
+    introduces(result, ", since ", a) and (a == b or introduces(result, " and ", b))
+  }
 
   checked = report.samples.size.with_noun("sample", "samples")
   broken = report.findings.size.with_noun("broken law", "broken laws")

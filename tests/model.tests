@@ -124,8 +124,10 @@ pub fn numbers_in(line: Str) -> List<Int> {
 fn expect_faithful_text(report: Report<Int>) {
   paragraphs = "{report}".split_text("\n\n").map(part => part.lines())
   ending = match report.limiting_pair {
-    some((a, b)) if report.order == :weak => ", since {a} and {b} tie without being equal."
-    some((a, b)) => ", since {a} and {b} are unordered."
+    some((a, b)) if a == b => ", since #{a} {a} ties with itself but doesn't equal itself."
+    some((a, b)) if report.order == :weak =>
+      ", since #{a} {a} and #{b} {b} tie without being equal."
+    some((a, b)) => ", since #{a} {a} and #{b} {b} are unordered."
     none => "."
   }
 

@@ -89,7 +89,7 @@ fn reports_on(size: Size) -> List<Report<Int>> {
       (a, b) => if a == b { :tied } else { :unordered },
       _ => 0,
     ),
-    // This one's first line names the same sample twice.
+    // This one's first line names just one sample.
     laws.check(samples, (_, _) => false, Ordering.of, u64.wrap),
   ]
 }
@@ -124,18 +124,41 @@ fn expect_told_apart(mentions: [(Size, Text)], texts: [Text]) {
   }
 }
 
+// Each sample in the first line is written as its position, once, and then its value. This tries
+// every place where the first value could end, so the texts can hold the words around one.
+fn expect_first_line_readable(report: Report<Int>, texts: [Text]) {
+  (a, b) = report.limiting_pair else return
+  ending = if a == b {
+    " ties with itself but doesn't equal itself."
+  } else if report.order == :weak {
+    " tie without being equal."
+  } else {
+    " are unordered."
+  }
+
+  line = copy report.describe(i => texts[i]).lines()[0]
+  reason = line.cut_text(", since ").1 else panic("the line gives no reason")
+  expect reason.starts_with("#{a} ") and reason.ends_with(ending)
+  values = reason.trim_prefix("#{a} ").trim_suffix(ending)
+  if a == b {
+    expect reads_as(values, texts[a])
+    return
+  }
+
+  link = " and #{b} "
+  parts = values.split_text(link).list()
+  expect any at in 1..parts.size {
+    reads_as(parts[..at].join(link), texts[a]) and reads_as(parts[at..].join(link), texts[b])
+  }
+}
+
 // The texts can't hold the words around a value, or this couldn't take the lines apart.
 fn expect_readable(report: Report<Int>, texts: [Text]) {
   paragraphs = report.describe(i => texts[i]).split_text("\n\n").map(part => part.lines())
   expect paragraphs.map(lines => lines.size)
     == "{report}".split_text("\n\n").map(part => part.lines().size)
 
-  if report.limiting_pair is some((a, b)) {
-    ending = if report.order == :weak { " tie without" } else { " are unordered" }
-    names = between(paragraphs[0][0], ", since ", ending).split_text(" and ")
-    expect_told_apart([(a, names[0]), (b, names[1])], texts)
-  }
-
+  expect_first_line_readable(report, texts)
   for at, finding in report.findings {
     var mentions = List<(Size, Text)>()
     for line, call in finding.calls {
@@ -289,6 +312,18 @@ test "all samples get positions just when calls would read alike" (seed: u64) {
     })
 
     for report in reports_on(texts.size) { expect_calls_told_apart(report, texts) }
+  }
+}
+
+test "the first line gives each sample its position, whatever words it holds" (seed: u64) {
+  words: List<Text> = awkward + ["a", "a", "and", "and", "and #1", ", since", "are unordered."]
+  var rng = random.new(seed)
+  for _ in 0..10 {
+    texts = List.filled_by(1 + rng.below(3), _ => {
+      List.filled_by(1 + rng.below(3), _ => words[rng.below(words.size)]).join(" ")
+    })
+
+    for report in reports_on(texts.size) { expect_first_line_readable(report, texts) }
   }
 }
 
