@@ -21,6 +21,7 @@
 15. If I trust no sample, the result is the same as if I'd said nothing about trust.
 16. The reason of a sample that I trust holds only samples that I trust.
 17. A sifting's text tells me whenever a sample that I trust stays aside.
+18. Each sample that a report's first line names has its own position in front.
 
 ## Other rules
 - With no samples, nothing is broken and the order is total.
@@ -29,7 +30,6 @@
 - An order that has both unordered values and unequal ones that tie is partial.
 - A counterexample never uses one sample twice. If a law could only be broken that way, the simpler law that's also broken is reported in its place.
 - A value that's listed twice is two samples.
-- If a sample ties with itself but doesn't equal itself, the first line may name it twice. It's one sample, so it gets no position.
 - A sample whose own text is another's new name gets its position too. With the texts `0`, `0` and `#0 0`, the third is written `#2 #0 0`.
 - A cycle is written from its earliest sample, in rising order.
 - A cycle has only `less` steps, and `a < a` and `a < b < a` count as cycles. A loop that needs a tie is reported under the law that it breaks, and a `greater` that isn't matched by a `less` breaks `compare_symmetric`.

@@ -142,10 +142,11 @@ These rules apply to a report and to a sifting, and also to the text that your o
 - A value whose text is empty, begins or ends with a space, begins with a double quote, or holds a control character is written between double quotes, as in `hash("a\n")`. All other values are written as they are, even with a double quote further in.
 - The control characters are codes 0 to 31 and 127, U+0080 to U+009F, U+2028 to U+202E, and U+2066 to U+2069. That's the whole list, so every other character is written as it is, even one that can't be seen.
 - Inside the quotes, the escapes are `\n`, `\r`, `\t`, `\"` and `\\`. Any other control character up to 127 is `\x` with two lower-case hex digits. One above that has its code in lower-case hex with no leading zeros, as in `\u{85}` and `\u{2028}`.
-- If different samples of one counterexample would then be written alike, each of those gets its position in front, as in `equal(#0 0, #1 0)` for the floats 0.0 and -0.0. So do the two samples that the first line names.
+- Each sample in a report's first line always has its position in front, once, as in `since #1 100 and #2 104 tie without being equal`. If the two are one sample, the line ends as in `since #0 1 ties with itself but doesn't equal itself.`
+- If different samples of one counterexample would then be written alike, each of those gets its position in front, as in `equal(#0 0, #1 0)` for the floats 0.0 and -0.0.
 - If two different calls of one counterexample would then read alike up to their closing parenthesis, every sample of that counterexample gets its position in front, once, as in `equal(#0 a, #1 a, a)` and `equal(#1 a, a, #0 a)`. A comma by itself is no reason for quotes or positions.
 
-Values can still look alike to the eye in other ways, such as similar letters or invisible characters that aren't on that list. A comma in a value can hide where an argument ends, as ` and ` can in the first line, and a value such as `#0 0` can pass for one with a position in front. The positions settle it: a counterexample's are on its `At` line, and the first line's are in `limiting_pair`.
+Values can still look alike to the eye in other ways, such as similar letters or invisible characters that aren't on that list. A comma in a value can hide where an argument ends, as ` and #1 ` can in the first line, and a value such as `#0 0` can pass for one with a position in front. The positions settle it: a counterexample's are on its `At` line, and the first line's are in `limiting_pair`.
 
 ## What's proved
 These hold whenever a check or a sifting returns. They're proved for Int samples, with any `equal`, `compare`, `hash` and `is_trusted`, and any pure `show` (see proved.stet). The code never looks inside a sample, so other types take the same path.
@@ -184,6 +185,7 @@ About the whole text of a report or a sifting, whatever `show` returns:
 About the parts from which that text is put together. **That the text uses these parts, with the right samples and calls in each place, is only tested.**
 - A value's written form, with any quotes and escapes, reads back as its text, so no other text is written the same way.
 - The different samples of one counterexample, or of a report's first line, get different names. No name is empty, or begins or ends with a space.
+- A report's first line has the position of each sample of the `limiting_pair`, after `since` or `and`.
 - A counterexample's paragraph has a line for each call, with each argument by its own name and then the answer.
 - Two different calls of one counterexample never read alike up to their closing parenthesis.
 
@@ -194,7 +196,7 @@ About the parts from which that text is put together. **That the text uses these
 - Which samples are chosen and put back, with or without trust, and in what order, and that a cycle never has to be a reason. The slow model lists every conflict, and has cycles of up to three samples among its reasons.
 - That trusting no sample gives the same result as leaving the function out, and that trusting every one only adds `trusted_aside` and its paragraph.
 - That `value(sample)` is the right sample's, and how long sifting takes.
-- That a name is the written form of the right sample's text, that its escapes are spelled just as above, that it has a position only when it needs one, and that the first line and the lists of samples put each value in its place. The tests read drawn texts back from reports, and awkward ones from siftings.
+- That a name is the written form of the right sample's text, that its escapes are spelled just as above, that in a counterexample it has a position only when it needs one, and that the first line and the lists of samples put each value in its place. The tests read drawn texts back from reports, and awkward ones from siftings.
 - That it's just when two of its calls would read alike that a counterexample's samples all get their positions, once each. The tests compare drawn calls with a slow model.
 - That the text gives the report's or the sifting's own verdict, counts and positions, with its paragraphs in order. The tests read them back from drawn reports and siftings.
 - The rest of the text, by examples. Each law has one, for its statement, which calls it shows, and their order.

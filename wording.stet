@@ -55,9 +55,20 @@ fn summary<T>(report: Report<T>, show: fn(T) -> Text) -> Text {
   broken = report.findings.size.with_noun("broken law", "broken laws")
   verdict = "Checked {checked} and found {broken}. The order is {report.order.name}"
   (a, b) = report.limiting_pair else return "{verdict}."
+  names = Names.new([a, b], position => show(report.samples[position])).with_all_positions()
   reason = if report.order == :weak { "tie without being equal" } else { "are unordered" }
-  names = Names.new([a, b], position => show(report.samples[position]))
-  "{verdict}, since {names.of(a)} and {names.of(b)} {reason}."
+  line = if a == b {
+    "{verdict}, since {names.of(a)} ties with itself but doesn't equal itself."
+  } else {
+    "{verdict}, since {names.of(a)} and {names.of(b)} {reason}."
+  }
+
+  proof name_is_introduced(line, verdict.size, ", since ", names, a)
+  prove if a != b { introduces(line, " and ", b) } by {
+    name_is_introduced(line, verdict.size + 8 + names.name(a).size, " and ", names, b)
+  }
+
+  line
 }
 
 // A comma in a value can hide where an argument ends. If that makes two calls read alike, every

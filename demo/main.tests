@@ -9,6 +9,6 @@ test "the demo finds the cycle, blames the odd name, and passes the mended compa
   )
   expect printed.contains("In the most violations:\n  #5 1a is in 7\n")
   expect printed.ends_with(
-    "0 broken laws. The order is weak, since 9 and 09 tie without being equal.\n"
+    "0 broken laws. The order is weak, since #1 9 and #2 09 tie without being equal.\n"
   )
 }

@@ -25,6 +25,13 @@ proof fn trusted_paragraph_shows(paragraphs: [Text], text: Text) {
   prove appears_at(before + "\n\n" + text, "\n\nTrusted, but set aside:\n", before.size)
 }
 
+proof fn name_is_introduced(line: [u8], at: Int, words: [u8], names: Names, position: Size) {
+  require names.is_positioned(position), appears_at(line, words + names.name(position), at)
+  claim introduces(line, words, position)
+
+  prove appears_at(line, words + "#" + signed_decimal(position) + " ", at)
+}
+
 proof fn positions_tell_calls_apart(first: Call, second: Call, names: Names) {
   require every position in arguments(first) + arguments(second) { names.is_positioned(position) }
   claim if asked(first, names) == asked(second, names) { is_same_call(first, second) }

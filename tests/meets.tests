@@ -23,5 +23,5 @@ test "the objection to an order that's too weak is the report" {
   report = laws.check([2, -2], (a, b) => a == b, by_size, u64.wrap)
   expect report.objections(:weak) == ""
   expect report.objections(:total)
-    == "Checked 2 samples and found 0 broken laws. The order is weak, since 2 and -2 tie without being equal."
+    == "Checked 2 samples and found 0 broken laws. The order is weak, since #0 2 and #1 -2 tie without being equal."
 }

@@ -153,7 +153,7 @@ fn text_when_sorted_by_ascii(take samples: List<Text>) -> Text {
 
 test "Unicode's controls are escaped in the first line" {
   expect text_when_sorted_by_ascii(["a\u{85}", "a\u{202e}"])
-    == `Checked 2 samples and found 0 broken laws. The order is weak, since "a\u{85}" and "a\u{202e}" tie without being equal.`
+    == `Checked 2 samples and found 0 broken laws. The order is weak, since #0 "a\u{85}" and #1 "a\u{202e}" tie without being equal.`
 }
 
 test "the characters beside the control characters are written as they are" {
@@ -161,7 +161,7 @@ test "the characters beside the control characters are written as they are" {
   samples: List<Text> = [beside, "\u{7f}\u{80}\u{9f}\u{2066}\u{2069}"]
   escaped = `"\x7f\u{80}\u{9f}\u{2066}\u{2069}"`
   expect "{laws.check(samples, (a, b) => a == b, (_, _) => :tied, _ => 0)}"
-    == "Checked 2 samples and found 0 broken laws. The order is weak, since {beside} and {escaped} tie without being equal."
+    == "Checked 2 samples and found 0 broken laws. The order is weak, since #0 {beside} and #1 {escaped} tie without being equal."
 }
 
 fn text_when_unquoted(take samples: List<Text>) -> Text {
@@ -192,7 +192,7 @@ test "a text of two quote marks is quoted even if no empty one is mentioned" {
     laws.check([0, 1], (a, b) => a == b, (a, b) => if a == b { :tied } else { :unordered }, _ => 0)
   expect report
     .describe(i => if i == 0 { "a" } else { `""` })
-    .ends_with(`since a and "\"\"" are unordered.`)
+    .ends_with(`since #0 a and #1 "\"\"" are unordered.`)
 }
 
 test "a double quote is only a reason for quotes at the start" {

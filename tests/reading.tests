@@ -145,10 +145,10 @@ fn expect_first_line_readable(report: Report<Int>, texts: [Text]) {
     return
   }
 
-  link = " and #{b} "
-  parts = values.split_text(link).list()
-  expect any at in 1..parts.size {
-    reads_as(parts[..at].join(link), texts[a]) and reads_as(parts[at..].join(link), texts[b])
+  expect any at in 0..values.size {
+    values.slice(at, values.size)?.strip_prefix(" and #{b} ") is some(second)
+      and reads_as(values[..at], texts[a])
+      and reads_as(second, texts[b])
   }
 }
 
@@ -313,6 +313,10 @@ test "all samples get positions just when calls would read alike" (seed: u64) {
 
     for report in reports_on(texts.size) { expect_calls_told_apart(report, texts) }
   }
+}
+
+test "a value may end like the start of the next one in the first line" {
+  for report in reports_on(2) { expect_first_line_readable(report, ["a and #1", "b"]) }
 }
 
 test "the first line gives each sample its position, whatever words it holds" (seed: u64) {

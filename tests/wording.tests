@@ -9,9 +9,9 @@ test "a clean report is one line, which says why an order isn't total" {
   expect text_for([], Ordering.of)
     == "Checked 0 samples and found 0 broken laws. The order is total."
   expect text_for([3, -3], (a, b) => Ordering.of(a.abs(), b.abs()))
-    == "Checked 2 samples and found 0 broken laws. The order is weak, since 3 and -3 tie without being equal."
+    == "Checked 2 samples and found 0 broken laws. The order is weak, since #0 3 and #1 -3 tie without being equal."
   expect text_for([3, 4], (a, b) => if a == b { :tied } else { :unordered })
-    == "Checked 2 samples and found 0 broken laws. The order is partial, since 3 and 4 are unordered."
+    == "Checked 2 samples and found 0 broken laws. The order is partial, since #0 3 and #1 4 are unordered."
 }
 
 // Each sample ties with itself, and this is the answer for any other two.
