@@ -36,4 +36,15 @@ fn main() {
   if report.samples[worst.position] != 500 or worst.violations != 999 * 998 / 2 {
     panic("the wrong sample was blamed")
   }
+
+  // No sample equals itself, so every one is a suspect, and is set aside.
+  numbers = List.filled_by(1010, i => i)
+  unequal = laws.check(numbers, (_, _) => false, Ordering.of, _ => 0)
+  if not "{unequal}".ends_with("\n  and 1,005 more") { panic("the suspects' count is wrong") }
+  lines = "{laws.sift(numbers, (_, _) => false, Ordering.of, _ => 0, :weak)}".lines()
+  if lines[2] != "A value must equal itself (equal_reflexive, 1,010 set aside)."
+      or lines[3] != "  #1009 1009"
+      or lines[8] != "  and 1,005 more" {
+    panic("the samples that are aside are listed wrongly")
+  }
 }

@@ -115,7 +115,7 @@ test "large numbers are written as in the report" {
   expect lines[0] == "Set aside 1,006 of 1,006 samples. The order of the rest is total."
   expect lines[2..4]
     == ["A value must equal itself (equal_reflexive, 1,006 set aside).", "  #1005 T1015"]
-  expect lines[8..10] == ["  and 1001 more", "  At #1005:"]
+  expect lines[8..10] == ["  and 1,001 more", "  At #1005:"]
 }
 
 test "a reason's calls get positions if they would read alike" {

@@ -234,3 +234,11 @@ test "only the first five trusted samples are listed" {
       and 4 more
     """
 }
+
+test "the count of further trusted samples has commas, and their positions have none" {
+  numbers = List.filled_by(1006, i => i)
+  sifting = laws.sift(numbers, (_, _) => false, (_, _) => :unordered, _ => 0, :weak, _ => true)
+  ending = "{sifting}".split_text("\n\n")[2].lines()
+  expect ending[..2] == ["Trusted, but set aside:", "  #1005 1005"]
+  expect ending[6..] == ["  and 1,001 more"]
+}

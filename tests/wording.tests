@@ -89,6 +89,12 @@ test "the caller can show the values, and only the first few suspects are listed
     """
 }
 
+test "the count of further suspects has commas, as the others do" {
+  report = laws.check(List.filled_by(1010, i => i), (_, _) => false, (_, _) => :unordered, _ => 0)
+  expect "{report}".contains("(equal_reflexive, 1,010 violations).\n")
+  expect "{report}".ends_with("\n  and 1,005 more")
+}
+
 // Returns the law's paragraph from a report in which every law is broken. The answers are
 // arbitrary, and each sample is shown as its position.
 fn paragraph_on(law: Law) -> Text {
