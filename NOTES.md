@@ -38,4 +38,4 @@
 - A cycle is never a conflict or a reason, since a shortest one holds a violation of an earlier law.
 - A reason is found after the putting back, so it may hold a sample that was put back, and needn't be a conflict for which its sample was chosen.
 - Trusting every sample keeps the same ones as trusting none, and gives the same reasons. But if any stay aside, the two siftings aren't `==`, since their `trusted_aside` and their texts differ.
-- A sifting's text writes numbers as the report does. Counts in the first line and the headings have commas, as in `1,200`, while positions and `and 1195 more` have none.
+- In a report and in a sifting's text, every count has commas, as in `and 1,195 more`, and positions have none.

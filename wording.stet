@@ -211,7 +211,7 @@ fn suspect_list<T>(report: Report<T>, show: fn(T) -> Text) -> Text {
   }
 
   if report.suspects.size > max_samples_listed {
-    lines.push("  and {report.suspects.size - max_samples_listed} more")
+    lines.push("  and {(report.suspects.size - max_samples_listed).with_commas()} more")
   }
 
   proof joined_lines(lines)
@@ -313,7 +313,7 @@ fn sample_list(title: Str, positions: [Size], text_at: fn(Size) -> Text) -> List
   }
 
   if positions.size > max_samples_listed {
-    lines.push("  and {positions.size - max_samples_listed} more")
+    lines.push("  and {(positions.size - max_samples_listed).with_commas()} more")
   }
 
   lines
