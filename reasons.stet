@@ -166,6 +166,8 @@ fn first_triple(answers: Answers, law: Law, sample: Size, among: [Size]) -> List
         }
       }
 
+      if not violations.can_start_triple(answers, law, a, b) { continue }
+
       // If neither of the first two is the sample, the third has to be.
       if a != sample and b != sample {
         if violations.triple_breaks(answers, law, a, b, sample) { return [a, b, sample] }

@@ -109,7 +109,7 @@ pub fn triple_breaks(answers: Answers, law: Law, a: Size, b: Size, c: Size) -> B
 }
 
 // The test of a triple is in two halves, so that most pairs need no pass over the third samples.
-fn can_start_triple(answers: Answers, law: Law, a: Size, b: Size) -> Bool {
+pub fn can_start_triple(answers: Answers, law: Law, a: Size, b: Size) -> Bool {
   a != b and match law {
     :equal_transitive => answers.equal(a, b)
     :less_transitive => answers.is_less(a, b)
