@@ -41,9 +41,20 @@ demo/main.stet is a whole program, which finds a cycle in a comparator of file n
 - `compare` returns `:less`, `:tied`, `:greater` or `:unordered`. `Ordering.of_sign(n)` adapts a comparator that returns a number, `Ordering.of_before(before(a, b), before(b, a))` a sort's test, and `Ordering.of` a type's own `<`.
 - `hash` returns a u64. If your type has none, pass `_ => 0`, since unequal values may always share a hash.
 
-They have to be pure, and the compiler refuses one that isn't. If one panics, so does the check.
+They have to be pure, and the compiler refuses one that isn't.
 
-Only the samples are judged, so include the awkward ones: extremes, near misses, and equal values that are spelled differently. Time grows with the cube of their number, and memory with the square. In an optimized build, 200 samples took about 0.1 s at most. 1,000 took some 10 MB and a few seconds, or 12 s when the answers were random.
+Only the samples are judged, so include the awkward ones: extremes, near misses, and equal values that are spelled differently.
+
+**If one of your functions panics, so does the check or the sifting. The panic names no samples, and you get no report.** Extremes often cause that. The `compare` above overflows at `a - b` if `Int.min_value()` is among the weights, where `i128(a) - b` wouldn't.
+
+## How many samples
+Time grows with the cube of their number, and memory with the square. All times here are measurements, and not limits.
+
+**Up to about 300 samples suit a plain `stet test`,** which isn't optimized. There, sifting 300 took up to 2 s, and 500 up to 8 s. Sifting the weights 0 to 999 for `:weak` hit the test's limit of steps, after some 25 s. With more than 300, run `stet test --optimized`, in which those weights passed in under 10 s. Or begin the test with `set_time_limit(5m)`, and wait.
+
+In an optimized build, checking 200 samples took about 0.1 s at most. 1,000 took some 10 MB and a few seconds, or 12 s when the answers were random.
+
+Sifting takes longer than a check of the same samples, by a factor that depends on your functions and on what you trust. In optimized builds, on 600 to 2,000 samples, it has taken up to nearly four times as long. One such case is 0 to 999, where 0 gives `:less` against any other number, either way round, and the rest are unordered. If you need `:partial` and trust 0, 1 and 2, all the untrusted samples are set aside and then put back.
 
 ## The report
 | | |
@@ -114,8 +125,6 @@ So a reason's `law` is a `SiftingLaw`, which is `:all_ordered`, `:ties_equal`, o
 While there are conflicts among the kept samples, the sample in the most of them is set aside, and of several, the one that you listed last. Then those that are aside are tried once each, the most recent first, and put back if they make no conflict with those kept by then. **That needn't set aside the fewest possible, or the true cause of your bug.** Above, 108 is no more to blame than 100, and the fault is in `compare`.
 
 A sample's reason is the first law, in the order of the two tables, that it breaks alone or with samples that are kept in the end, and the earliest such counterexample.
-
-Sifting took up to about three times as long as a check of the same samples, on 600 to 2,000 of them, even when nearly all were set aside or put back.
 
 ### Samples that you trust
 If you know which samples are ordinary, give `sift` one more pure function, which says whether you trust a value. Others are then set aside in their place:
@@ -189,10 +198,10 @@ About the parts from which that text is put together. **That the text uses these
 - A counterexample's paragraph has a line for each call, with each argument by its own name and then the answer.
 - Two different calls of one counterexample never read alike up to their closing parenthesis.
 
-`stet prove` on your own program proves a few of these claims again, which took about 20 s the first time, or 50 s for a program that also sifts.
+`stet prove` on your own program proves a few of these claims again, and the first time takes longer the more types of sample you have. With one type, it took about 30 s, or 50 s for a program that also sifts. With sixteen, it took two to three minutes.
 
 ## What's only tested
-- That a check or a sifting always ends, and never panics unless your functions do. Indexes, lookups and counters are checked at run time where they aren't proved. The tests compare reports and siftings with slow models, and go up to 1,000 samples for a check and 2,000 for a sifting.
+- That a check or a sifting always ends, and never panics unless your functions do. Indexes, lookups and counters are checked at run time where they aren't proved. The tests compare reports and siftings with slow models, and go up to 1,010 samples for a check and 2,000 for a sifting.
 - Which samples are chosen and put back, with or without trust, and in what order, and that a cycle never has to be a reason. The slow model lists every conflict, and has cycles of up to three samples among its reasons.
 - That trusting no sample gives the same result as leaving the function out, and that trusting every one only adds `trusted_aside` and its paragraph.
 - That `value(sample)` is the right sample's, and how long sifting takes.

@@ -1,7 +1,8 @@
 // Sifts many samples, up to nearly all of which are set aside, and watches the time that it takes.
 import laws { OrderKind, Ordering, SetAside, Sifting, SiftingLaw }
 
-// Sifting takes up to about three times as long as a check. The rest is room for a busy machine.
+// Sifting has taken up to nearly four times as long as a check. The rest is room for a busy
+// machine.
 const max_checks_per_sifting = 10
 
 // The samples are the numbers from 0.
