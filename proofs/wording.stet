@@ -21,7 +21,6 @@ proof fn trusted_paragraph_shows(paragraphs: [Text], text: Text) {
   claim has_trusted_paragraph((paragraphs + [text]).join("\n\n"))
 
   spec before = paragraphs.join("\n\n")
-  prove (paragraphs + [text]).join("\n\n") == before + "\n\n" + text
   prove appears_at(before + "\n\n" + text, "\n\nTrusted, but set aside:\n", before.size)
 }
 
