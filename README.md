@@ -139,7 +139,7 @@ Conflicts are counted as before, but the trusted samples are passed over when on
 
 **A trusted sample can still be set aside if it breaks a law alone or with other trusted ones,** since the rest always have to meet the kind that you need. Once no untrusted sample is in a conflict, the trusted ones are chosen by the usual rule. The reason of such a sample is the first law that it breaks alone or with kept samples that you also trust, and the earliest such counterexample.
 
-If any trusted sample stays aside, and only then, the text ends with one more paragraph. It lists the first five, in the order in which they were set aside, and counts the rest. They're still in their laws' paragraphs too, unmarked.
+If any trusted sample stays aside, and only then, the text ends with one more paragraph. It lists the first five, in the order in which they were set aside, and counts the rest. They're still in their laws' paragraphs too, unmarked. With the weights 100, 108 and 104, if you need `:total` and trust the last two, it's:
 
 ```
 Trusted, but set aside:

@@ -219,6 +219,7 @@ pub fn Sifting.describe(self, show: fn(T) -> Text) -> Text {
 pub Sifting<T: Shown> is Shown {
   fn text(self) -> Text {
     claim wording.has_lines(result, wording.sifting_line_count(@set_aside, @trusted_aside.size))
+    claim if not @trusted_aside.is_empty() { wording.has_trusted_paragraph(result) }
 
     @describe(value => "{value}")
   }
