@@ -242,3 +242,69 @@ test "the count of further trusted samples has commas, and their positions have 
   expect ending[..2] == ["Trusted, but set aside:", "  #1005 1005"]
   expect ending[6..] == ["  and 1,001 more"]
 }
+
+test "five trusted samples are all listed, and a sixth is counted" {
+  six = List.filled_by(6, i => i)
+  expect "{sift_trusting(six, (_, _) => :tied, :total, six)}".ends_with(
+    "\n\nTrusted, but set aside:\n  #5 5\n  #4 4\n  #3 3\n  #2 2\n  #1 1"
+  )
+
+  seven = List.filled_by(7, i => i)
+  expect "{sift_trusting(seven, (_, _) => :tied, :total, seven)}".ends_with(
+    "\n\nTrusted, but set aside:\n  #6 6\n  #5 5\n  #4 4\n  #3 3\n  #2 2\n  and 1 more"
+  )
+}
+
+test "trusted samples are listed as they were set aside, and not by their laws" {
+  sifting = laws.sift(
+    [1, 2, 3, 4],
+    (a, b) => a == b and a != 1,
+    (a, b) => Ordering.of(min(a, 2), min(b, 2)),
+    _ => 0,
+    :total,
+    _ => true,
+  )
+
+  expect "{sifting}" == """
+    Set aside 3 of 4 samples. The order of the rest is total.
+
+    A value must equal itself (equal_reflexive, 1 set aside).
+      #0 1
+      At #0:
+        equal(1, 1) is false
+
+    Tied values must be equal (ties_equal, 2 set aside).
+      #3 4
+      #2 3
+      At #1, #3:
+        compare(2, 4) is tied
+        equal(2, 4) is false
+
+    Trusted, but set aside:
+      #3 4
+      #2 3
+      #0 1
+    """
+}
+
+test "trust also decides who goes for a law of equality, however weak the order may be" {
+  sifting = laws.sift(
+    [100, 104, 108],
+    (a, b) => (a - b).abs() < 5,
+    (_, _) => :tied,
+    _ => 0,
+    each(:partial, :broken),
+    grams => grams > 100,
+  )
+
+  expect "{sifting}" == """
+    Set aside 1 of 3 samples. The order of the rest is total.
+
+    If a equals b and b equals c, then a must equal c (equal_transitive, 1 set aside).
+      #0 100
+      At #0, #1, #2:
+        equal(100, 104) is true
+        equal(104, 108) is true
+        equal(100, 108) is false
+    """
+}

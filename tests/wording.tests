@@ -183,3 +183,64 @@ test "each law is stated in its own words, and its calls are in the order that i
       """
   }
 }
+
+test "a bad hash is reported beside the reason why the order is weak" {
+  report = laws.check(
+    [1, 11, 2, 3],
+    (a, b) => a % 10 == b % 10,
+    (a, b) => Ordering.of(a % 10 / 2, b % 10 / 2),
+    u64.wrap,
+  )
+
+  expect "{report}" == """
+    Checked 4 samples and found 1 broken law. The order is weak, since #2 2 and #3 3 tie without being equal.
+
+    Equal values must have the same hash (equal_hashes, 1 violation).
+      At #0, #1:
+        equal(1, 11) is true
+        hash(1) is 1
+        hash(11) is 11
+
+    In the most violations:
+      #0 1 is in 1
+      #1 11 is in 1
+    """
+}
+
+test "a suspect's own count has commas" {
+  report = laws.check(
+    List.filled_by(50, i => i),
+    (a, b) => a == b,
+    (a, b) => if a == 0 or b == 0 { :tied } else { Ordering.of(a, b) },
+    _ => 0,
+  )
+
+  expect report.findings.map(finding => finding.law) == [:ties_alike]
+  expect "{report}".contains("(ties_alike, 1,176 violations).\n")
+  expect "{report}".ends_with("""
+    In the most violations:
+      #0 0 is in 1,176
+      #1 1 is in 48
+      #2 2 is in 48
+      #3 3 is in 48
+      #4 4 is in 48
+      and 45 more
+    """)
+}
+
+test "one sample that's less than itself is a cycle of one step" {
+  expect "{laws.check([7], (a, b) => a == b, (_, _) => :less, _ => 0)}" == """
+    Checked 1 sample and found 2 broken laws. The order is broken.
+
+    A value must tie with itself (compare_reflexive, 1 violation).
+      At #0:
+        compare(7, 7) is less
+
+    A chain of rising values must not return to its start (no_cycles, a shortest one has 1 step).
+      At #0:
+        compare(7, 7) is less
+
+    In the most violations:
+      #0 7 is in 1
+    """
+}
