@@ -15,11 +15,15 @@ pub spec fn has_lines(text: [u8], count: Int) -> Bool {
     and every at in 0..text.size { text[at] == '\n' or naming.is_harmless_at(text, at) }
 }
 
+// How many lines a list of this many samples has: its title, the first five, and a line that counts
+// any others. The five is written out, so that a slip in `max_samples_listed` fails the proofs.
+spec fn list_line_count(size: Int) -> Int { 1 + min(size, 5) + Int(size > 5) }
+
 // How many lines a report has. No sample's text has a say in it.
 pub spec fn line_count(findings: [Finding], suspect_count: Int) -> Int {
   1
     + findings.sum(finding => 3 + finding.calls.size)
-    + if suspect_count == 0 { 0 } else { 2 + min(suspect_count, 6) }
+    + if suspect_count == 0 { 0 } else { 1 + list_line_count(suspect_count) }
 }
 
 pub fn describe<T>(report: Report<T>, show: fn(T) -> Text) -> Text {
@@ -30,12 +34,23 @@ pub fn describe<T>(report: Report<T>, show: fn(T) -> Text) -> Text {
   for done, finding in report.findings {
     invariant has_lines(paragraphs.join("\n\n"), line_count(report.findings[..done], 0))
 
-    names = Names.new(finding.positions, position => show(report.samples[position]))
-    clear_names = unambiguous_names(finding.calls, names)
-    paragraphs.push(paragraph([heading(finding)], finding.positions, finding.calls, clear_names))
+    paragraphs.push(
+      counterexample_paragraph([heading(finding)], finding.positions, finding.calls, position => {
+        show(report.samples[position])
+      })
+    )
   }
 
-  if not report.suspects.is_empty() { paragraphs.push(suspect_list(report, show)) }
+  if not report.suspects.is_empty() {
+    text = suspect_list(report, show)
+    proof one_more_paragraph(
+      paragraphs,
+      line_count(report.findings, 0),
+      text,
+      list_line_count(report.suspects.size),
+    )
+    paragraphs.push(text)
+  }
 
   paragraphs.join("\n\n")
 }
@@ -63,12 +78,27 @@ fn summary<T>(report: Report<T>, show: fn(T) -> Text) -> Text {
     "{verdict}, since {names.of(a)} and {names.of(b)} {reason}."
   }
 
+  spec first_name_end = verdict.size + ", since ".size + names.name(a).size
   proof name_is_introduced(line, verdict.size, ", since ", names, a)
   prove if a != b { introduces(line, " and ", b) } by {
-    name_is_introduced(line, verdict.size + 8 + names.name(a).size, " and ", names, b)
+    name_is_introduced(line, first_name_end, " and ", names, b)
   }
 
   line
+}
+
+// Writes the opening lines, then the counterexample's `At` line, and then a line for each call.
+fn counterexample_paragraph(
+  opening: [Text],
+  positions: [Size],
+  calls: [Call],
+  text_at: fn(Size) -> Text,
+) -> Text {
+  proved require every line in opening { is_one_line(line) }
+  claim has_lines(result, opening.size + 1 + calls.size)
+
+  names = unambiguous_names(calls, Names.new(positions, text_at))
+  named_paragraph(opening, positions, calls, names)
 }
 
 // A comma in a value can hide where an argument ends. If that makes two calls read alike, every
@@ -90,9 +120,8 @@ fn unambiguous_names(calls: [Call], take names: Names) -> Names {
   positioned
 }
 
-// Writes the opening lines, and then a counterexample. This is given no samples, so it can only
-// write them by their names.
-fn paragraph(opening: [Text], positions: [Size], calls: [Call], names: Names) -> Text {
+// This is given no samples, so it can only write them by their names.
+fn named_paragraph(opening: [Text], positions: [Size], calls: [Call], names: Names) -> Text {
   proved require every line in opening { is_one_line(line) }
   proved require are_unambiguous(calls, names)
   claim has_lines(result, opening.size + 1 + calls.size)
@@ -202,17 +231,12 @@ spec fn arguments(call: Call) -> [Size] {
 }
 
 fn suspect_list<T>(report: Report<T>, show: fn(T) -> Text) -> Text {
-  claim has_lines(result, 1 + min(report.suspects.size, 6))
+  claim has_lines(result, list_line_count(report.suspects.size))
 
-  var lines: List<Text> = ["In the most violations:"]
-  for suspect in report.suspects.first_items(max_samples_listed) {
-    value = naming.legible(show(report.samples[suspect.position]))
-    lines.push("  #{suspect.position} {value} is in {suspect.violations.with_commas()}")
-  }
-
-  if report.suspects.size > max_samples_listed {
-    lines.push("  and {(report.suspects.size - max_samples_listed).with_commas()} more")
-  }
+  lines = abridged_list("In the most violations:", report.suspects, suspect => {
+    sample = list_entry(suspect.position, show(report.samples[suspect.position]))
+    "{sample} is in {suspect.violations.with_commas()}"
+  })
 
   proof joined_lines(lines)
   lines.join("\n")
@@ -221,7 +245,7 @@ fn suspect_list<T>(report: Report<T>, show: fn(T) -> Text) -> Text {
 // How many lines a sifting's text has. No sample's text has a say in it.
 pub spec fn sifting_line_count(set_aside: [SetAside], trusted_count: Int) -> Int {
   line_count_through(set_aside, needs.laws_for(:total))
-    + if trusted_count == 0 { 0 } else { 2 + min(trusted_count, 6) }
+    + if trusted_count == 0 { 0 } else { 1 + list_line_count(trusted_count) }
 }
 
 // This counts the first line, and the paragraphs of these laws.
@@ -231,7 +255,7 @@ spec fn line_count_through(set_aside: [SetAside], laws: [SiftingLaw]) -> Int {
 
 // This includes the empty line in front.
 spec fn group_line_count(group: [SetAside]) -> Int {
-  if group.size == 0 { 0 } else { 3 + min(group.size, 6) + group[0].reason.calls.size }
+  if group.size == 0 { 0 } else { 2 + list_line_count(group.size) + group[0].reason.calls.size }
 }
 
 pub spec fn has_trusted_paragraph(text: [u8]) -> Bool {
@@ -287,34 +311,37 @@ fn group_paragraph(group: [SetAside], text_at: fn(Size) -> Text) -> Text {
   reason = group[0].reason
   extent = "{group.size.with_commas()} set aside"
   title = "{reason.law.statement()} ({reason.law.name()}, {extent})."
-  lines = sample_list(title, group.map(sample => sample.position), text_at)
-  names = unambiguous_names(reason.calls, Names.new(reason.positions, text_at))
-  paragraph(lines, reason.positions, reason.calls, names)
+  lines =
+    abridged_list(title, group, sample => list_entry(sample.position, text_at(sample.position)))
+  counterexample_paragraph(lines, reason.positions, reason.calls, text_at)
 }
 
 fn trusted_paragraph(positions: [Size], text_at: fn(Size) -> Text) -> Text {
-  claim has_lines(result, 1 + min(positions.size, 6))
+  claim has_lines(result, list_line_count(positions.size))
   claim if not positions.is_empty() { result.starts_with("Trusted, but set aside:\n") }
 
-  lines = sample_list("Trusted, but set aside:", positions, text_at)
+  lines = abridged_list("Trusted, but set aside:", positions, at => list_entry(at, text_at(at)))
   proof joined_lines(lines)
   lines.join("\n")
 }
 
-// Returns the title, and then a line for each of the first few samples.
-fn sample_list(title: Str, positions: [Size], text_at: fn(Size) -> Text) -> List<Text> {
+// Returns the title, an entry for each of the first few samples, and a line that counts any others.
+fn abridged_list<T>(title: Str, samples: [T], entry_for: fn(T) -> Text) -> List<Text> {
   proved require is_one_line(title)
-  claim result.size == 1 + min(positions.size, 6) and result[0] == title
+  claim result.size == list_line_count(samples.size) and result[0] == title
   claim every line in result { is_one_line(line) }
 
   var lines: List<Text> = [title]
-  for position in positions.first_items(max_samples_listed) {
-    lines.push("  #{position} {naming.legible(text_at(position))}")
-  }
-
-  if positions.size > max_samples_listed {
-    lines.push("  and {(positions.size - max_samples_listed).with_commas()} more")
+  for sample in samples.first_items(max_samples_listed) { lines.push(entry_for(sample)) }
+  if samples.size > max_samples_listed {
+    lines.push("  and {(samples.size - max_samples_listed).with_commas()} more")
   }
 
   lines
+}
+
+fn list_entry(position: Size, text: Str) -> Text {
+  claim is_one_line(result)
+
+  "  #{position} {naming.legible(text)}"
 }
