@@ -9,14 +9,16 @@ import ./conflicts
 import ./definitions
 import ./evidence
 import ./kinds
+import ./layout { has_lines }
 import ./needs
 import ./ordering
 import ./reasons
+import ./report_text { report_line_count }
 import ./search
 import ./sieve
+import ./sifting_text { sifting_line_count }
 import ./textbook
 import ./violations
-import ./wording
 
 pub type Law = definitions.Law
 pub type SiftingLaw = needs.SiftingLaw
@@ -99,15 +101,15 @@ pub fn Report.describe(self, show: fn(T) -> Text) -> Text {
   claim not result.is_empty()
 
   // No value breaks a line, whatever `show` returns.
-  claim wording.has_lines(result, wording.line_count(@findings, @suspects.size))
+  claim has_lines(result, report_line_count(@findings, @suspects.size))
 
-  wording.describe(self, show)
+  report_text.describe_report(self, show)
 }
 
 pub Report<T: Shown> is Shown {
   fn text(self) -> Text {
     claim not result.is_empty()
-    claim wording.has_lines(result, wording.line_count(@findings, @suspects.size))
+    claim has_lines(result, report_line_count(@findings, @suspects.size))
 
     @describe(value => "{value}")
   }
@@ -210,16 +212,16 @@ pub fn Sifting.values<T: Copy>(self, reason: Reason) -> List<T> {
 // Puts the sifting into words, and calls `show` for each value that it mentions.
 pub fn Sifting.describe(self, show: fn(T) -> Text) -> Text {
   // No value breaks a line, whatever `show` returns.
-  claim wording.has_lines(result, wording.sifting_line_count(@set_aside, @trusted_aside.size))
-  claim if not @trusted_aside.is_empty() { wording.has_trusted_paragraph(result) }
+  claim has_lines(result, sifting_line_count(@set_aside, @trusted_aside.size))
+  claim if not @trusted_aside.is_empty() { sifting_text.has_trusted_paragraph(result) }
 
-  wording.describe_sifting(self, show)
+  sifting_text.describe_sifting(self, show)
 }
 
 pub Sifting<T: Shown> is Shown {
   fn text(self) -> Text {
-    claim wording.has_lines(result, wording.sifting_line_count(@set_aside, @trusted_aside.size))
-    claim if not @trusted_aside.is_empty() { wording.has_trusted_paragraph(result) }
+    claim has_lines(result, sifting_line_count(@set_aside, @trusted_aside.size))
+    claim if not @trusted_aside.is_empty() { sifting_text.has_trusted_paragraph(result) }
 
     @describe(value => "{value}")
   }

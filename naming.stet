@@ -1,4 +1,4 @@
-// How the report writes a sample, so that its reader can tell which one is meant.
+// How a report or a sifting writes a sample, so that its reader can tell which one is meant.
 part proofs/naming
 
 // These can break a line, turn it round, or give a terminal a command.
@@ -107,7 +107,7 @@ fn escaped(char: Char) -> Text {
   }
 }
 
-// What the report calls each of the samples that it mentions together.
+// What a text calls each of the samples that it mentions together.
 pub type Names { texts: Map<Size, Text>, by_position: Map<Size, Text> }
   claim are_names_for(@texts, @by_position) and are_told_apart(@by_position)
   claim every _, text in @texts { is_legible(text) }

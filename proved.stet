@@ -8,14 +8,16 @@ import ./cycles
 import ./evidence
 import ./kinds
 import ./laws { Call, Law, OrderKind, Ordering, Report, Sifting, SiftingLaw }
+import ./layout { has_lines }
 import ./needs
+import ./report_text { report_line_count }
 import ./search
 import ./shuffling
 import ./sieve
+import ./sifting_text { sifting_line_count }
 import ./tallies
 import ./textbook
 import ./violations
-import ./wording
 
 pub data Functions {
   equalities: Set<(Int, Int)>,
@@ -420,16 +422,13 @@ pub fn trusted_samples(functions: Functions, samples: [Int], weakest: OrderKind)
 
 // The table of texts stands for any `show`.
 pub fn described(report: Report<Int>, texts: Map<Int, Text>) -> Text {
-  claim wording.has_lines(result, wording.line_count(report.findings, report.suspects.size))
+  claim has_lines(result, report_line_count(report.findings, report.suspects.size))
 
   report.describe(value => texts.get(value) else "")
 }
 
 pub fn described_sifting(sifting: Sifting<Int>, texts: Map<Int, Text>) -> Text {
-  claim wording.has_lines(
-    result,
-    wording.sifting_line_count(sifting.set_aside, sifting.trusted_aside.size),
-  )
+  claim has_lines(result, sifting_line_count(sifting.set_aside, sifting.trusted_aside.size))
 
   sifting.describe(value => texts.get(value) else "")
 }

@@ -1,4 +1,4 @@
-// How the report writes a value, so that its reader can tell which sample is meant.
+// How a report writes a value, so that its reader can tell which sample is meant.
 import laws { Ordering }
 
 fn text_when_trimmed(take samples: List<Text>) -> Text {

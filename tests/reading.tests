@@ -1,4 +1,4 @@
-// Reads the values back from a report's text, as its reader would, whatever they're shown as.
+// Reads the values back from a report's or a sifting's text, whatever they're shown as.
 import laws { Call, Ordering, Report, Sifting }
 import random
 
