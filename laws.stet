@@ -161,10 +161,6 @@ pub fn sift<T>(
     sieve.has_first_reason(given, weakest, trusted, result.kept, sample)
   }
 
-  claim every sample in result.set_aside {
-    sieve.respects_trust(given, weakest, trusted, result.kept, sample.position)
-  }
-
   claim result.trusted_aside == result.set_aside
     .map(sample => sample.position)
     .filter(position => conflicts.is_trusted(trusted, position))

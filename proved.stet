@@ -265,16 +265,6 @@ fn Functions.sift(self, samples: [Int], weakest: OrderKind) -> Sifting<Int> {
   }
 
   claim every sample in result.set_aside {
-    sieve.respects_trust(
-      answers,
-      weakest,
-      samples.map(a => @trust(a)),
-      result.kept,
-      sample.position,
-    )
-  }
-
-  claim every sample in result.set_aside {
     if @trust(samples[sample.position]) { result.trusted_aside.has(sample.position) }
   }
 
@@ -335,6 +325,11 @@ spec fn are_with_kept(sifting: Sifting<Int>, aside: Size, positions: [Size]) -> 
 
 pub fn reasons(functions: Functions, samples: [Int], weakest: OrderKind) -> Sifting<Int> {
   claim result.samples == samples
+  claim conflicts.is_split(
+    samples.size,
+    result.kept,
+    result.set_aside.map(sample => sample.position),
+  )
 
   // No sample is set aside needlessly.
   claim every sample in result.set_aside {
@@ -407,17 +402,8 @@ pub fn trusted_samples(functions: Functions, samples: [Int], weakest: OrderKind)
     }
   }
 
-  sifting = functions.sift(samples, weakest)
-  spec answers = functions.tabulate(samples)
-  prove every sample, value in samples {
-    if functions.trust(value) and not sifting.kept.has(sample) {
-      functions.conflict_among_trusted(sifting, weakest, sample)
-    }
-  } by {
-    trusted_conflict_replays(answers, functions, sifting, weakest, sample)
-  }
-
-  sifting
+  // Its reason is such a conflict.
+  reasons(functions, samples, weakest)
 }
 
 // The table of texts stands for any `show`.
@@ -490,19 +476,4 @@ proof fn sifting_replay_agrees(
   if law is :checked(checked) {
     replay_agrees(answers, functions, samples, checked, positions)
   }
-}
-
-proof fn trusted_conflict_replays(
-  answers: Answers,
-  functions: Functions,
-  sifting: Sifting<Int>,
-  weakest: OrderKind,
-  sample: Size,
-) {
-  spec trusted = sifting.samples.map(a => functions.trust(a))
-
-  require is_table_of(answers, functions, sifting.samples), conflicts.is_trusted(trusted, sample)
-  require sieve.respects_trust(answers, weakest, trusted, sifting.kept, sample)
-
-  claim functions.conflict_among_trusted(sifting, weakest, sample)
 }

@@ -53,32 +53,6 @@ pub spec fn has_first_reason(
     }
 }
 
-// The sample breaks the law alone or with kept samples, and all of those are trusted.
-pub spec fn breaks_among_trusted(
-  answers: Answers,
-  law: SiftingLaw,
-  trusted: [Bool],
-  sample: Size,
-  kept: [Size],
-) -> Bool {
-  any positions: List<Size> {
-    accuses(answers, law, positions, sample, kept) and are_trusted(trusted, positions)
-  }
-}
-
-// If the sample is trusted, it couldn't be kept even if all the untrusted ones were gone.
-pub spec fn respects_trust(
-  answers: Answers,
-  weakest: OrderKind,
-  trusted: [Bool],
-  kept: [Size],
-  sample: Size,
-) -> Bool {
-  not is_trusted(trusted, sample) or any law: SiftingLaw {
-    needs.is_needed(law, weakest) and breaks_among_trusted(answers, law, trusted, sample, kept)
-  }
-}
-
 // Returns the samples that are kept, in their own order, and the others as they were set aside.
 // `trusted` says for each sample whether it's trusted.
 pub fn separate(
@@ -91,10 +65,6 @@ pub fn separate(
   claim are_sound(answers, weakest, result.0)
   claim every sample in result.1 {
     has_first_reason(answers, weakest, trusted, result.0, sample)
-  }
-
-  claim every sample in result.1 {
-    respects_trust(answers, weakest, trusted, result.0, sample.position)
   }
 
   claim if textbook.meets(answers, weakest) { result.1.is_empty() }
@@ -151,14 +121,12 @@ fn put_back(
   proved require is_split(answers.size, kept, aside) and are_free(answers, laws, kept)
   proved require leave_room(answers, laws, trusted, kept) and has_trusted_last(trusted, aside)
   claim is_split(answers.size, kept, aside) and are_free(answers, laws, kept)
-  claim every sample in aside { not can_join(answers, laws, sample, kept) }
-  claim every sample in aside { is_fairly_refused(answers, laws, trusted, sample, kept) }
+  claim every sample in aside { conflicts_with_peers(answers, laws, trusted, sample, kept) }
 
   for at in reverse 0..aside.size {
     invariant are_free(answers, laws, kept)
-    invariant every i in at..aside.size { not can_join(answers, laws, aside[i], kept) }
     invariant every i in at..aside.size {
-      is_fairly_refused(answers, laws, trusted, aside[i], kept)
+      conflicts_with_peers(answers, laws, trusted, aside[i], kept)
     }
 
     // No untrusted sample is put back until every trusted one has been tried.
@@ -172,17 +140,17 @@ fn put_back(
   }
 }
 
-spec fn can_join(answers: Answers, laws: [SiftingLaw], sample: Size, kept: [Size]) -> Bool {
-  every law in laws { reasons.is_clear(answers, law, sample, kept) }
-}
-
-spec fn is_fairly_refused(
+// The sample breaks one of the laws, alone or with kept samples that are as trusted as it is.
+spec fn conflicts_with_peers(
   answers: Answers,
   laws: [SiftingLaw],
   trusted: [Bool],
   sample: Size,
   kept: [Size],
 ) -> Bool {
-  not is_trusted(trusted, sample)
-    or any law in laws { breaks_among_trusted(answers, law, trusted, sample, kept) }
+  any law in laws {
+    any positions: List<Size> {
+      accuses(answers, law, positions, sample, kept) and are_as_trusted(trusted, sample, positions)
+    }
+  }
 }
