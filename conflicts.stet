@@ -1,13 +1,13 @@
 // Counts the conflicts that each sample is in, and sets samples aside until there are none.
 //
 // A conflict is a law and a set of different samples that breaks it, however they're arranged.
-part proofs/conflicts
 
 import ./answers { Answers }
 import ./blame
 import ./definitions { Law }
 import ./needs { SiftingLaw }
 import ./tallies { are_free, tally_among, total }
+import ./trust { is_trusted, trusted_are_last, untrusted_are_harmless, untrusted_have_no_count }
 import ./violations
 
 // Returns the laws that there may be conflicts with. Counting under a law about three values takes
@@ -41,40 +41,6 @@ pub spec fn is_rising(size: Int, samples: [Size]) -> Bool {
   }
 }
 
-pub spec fn is_trusted(trusted: [Bool], sample: Size) -> Bool {
-  sample < trusted.size and trusted[sample]
-}
-
-pub spec fn are_trusted(trusted: [Bool], samples: [Size]) -> Bool {
-  every sample in samples { is_trusted(trusted, sample) }
-}
-
-// No untrusted sample comes after a trusted one.
-pub spec fn has_trusted_last(trusted: [Bool], aside: [Size]) -> Bool {
-  every j in 0..aside.size {
-    every i in 0..j {
-      if is_trusted(trusted, aside[i]) { is_trusted(trusted, aside[j]) }
-    }
-  }
-}
-
-// Even if all the trusted samples joined the kept ones, no conflict would hold an untrusted one.
-pub spec fn leave_room(
-  answers: Answers,
-  laws: [SiftingLaw],
-  trusted: [Bool],
-  kept: [Size],
-) -> Bool {
-  every law in laws {
-    every positions: List<Size> {
-      if tallies.breaks(answers, law, positions)
-          and positions.all(position => kept.has(position) or is_trusted(trusted, position)) {
-        are_trusted(trusted, positions)
-      }
-    }
-  }
-}
-
 // Returns the samples that are left, in their own order, and those that were set aside, in turn.
 pub fn remove_all(
   answers: Answers,
@@ -84,7 +50,8 @@ pub fn remove_all(
   proved require not laws.has(:checked(:no_cycles)) and trusted.size == answers.size
   claim is_split(answers.size, result.0, result.1)
   claim are_free(answers, laws, result.0)
-  claim leave_room(answers, laws, trusted, result.0) and has_trusted_last(trusted, result.1)
+  claim untrusted_are_harmless(answers, laws, trusted, result.0)
+    and trusted_are_last(trusted, result.1)
 
   var kept = List<Size>(), conflicts_by_sample = List.filled(answers.size, 0)
   for sample in 0..answers.size {
@@ -112,14 +79,14 @@ pub fn remove_all(
 
     // Once a trusted sample has gone, the untrusted ones that are left stay out of every conflict.
     invariant if aside.any(sample => is_trusted(trusted, sample)) {
-      only_trusted_count(trusted, kept, conflicts_by_sample)
-        and leave_room(answers, laws, trusted, kept)
+      untrusted_have_no_count(trusted, kept, conflicts_by_sample)
+        and untrusted_are_harmless(answers, laws, trusted, kept)
     }
 
     prove if trusted[kept[at]] and not aside.any(sample => is_trusted(trusted, sample)) {
-      leave_room(answers, laws, trusted, kept)
+      untrusted_are_harmless(answers, laws, trusted, kept)
     } by {
-      no_count_leaves_room(answers, laws, trusted, kept, conflicts_by_sample)
+      trust.no_count_means_harmless(answers, laws, trusted, kept, conflicts_by_sample)
     }
 
     spec before = kept
@@ -140,26 +107,23 @@ pub fn remove_all(
 }
 
 // Each sample's count is the number of conflicts among the kept samples that it's in.
-spec fn are_counts(answers: Answers, laws: [SiftingLaw], kept: [Size], by_sample: [Int]) -> Bool {
+pub spec fn are_counts(
+  answers: Answers,
+  laws: [SiftingLaw],
+  kept: [Size],
+  by_sample: [Int],
+) -> Bool {
   by_sample.size == answers.size and every position in 0..answers.size {
     by_sample[position] == total(answers, laws, position, [], kept)
   }
 }
 
-spec fn only_trusted_count(trusted: [Bool], kept: [Size], by_sample: [Int]) -> Bool {
-  every sample in kept {
-    is_trusted(trusted, sample) or (sample < by_sample.size and by_sample[sample] <= 0)
-  }
-}
-
 // Returns where in `kept` the next sample to set aside is, or none if there are no conflicts.
-//
-// Trusted samples go only when the conflicts that are left hold no others. As they go last, they're
-// tried first in putting back, so no untrusted sample can return in the place of one.
+// Trusted samples go only when the conflicts that are left hold no others, as trust.stet explains.
 fn find_next(kept: [Size], by_sample: [Int], trusted: [Bool]) -> Size? {
   proved require every sample in kept { sample < by_sample.size and sample < trusted.size }
   claim if result is some(at) {
-    at < kept.size and trusted[kept[at]] == only_trusted_count(trusted, kept, by_sample)
+    at < kept.size and trusted[kept[at]] == untrusted_have_no_count(trusted, kept, by_sample)
   } else {
     every sample in kept { by_sample[sample] <= 0 }
   }

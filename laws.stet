@@ -18,6 +18,7 @@ import ./search
 import ./sieve
 import ./sifting_text { sifting_line_count }
 import ./textbook
+import ./trust
 import ./violations
 
 pub type Law = definitions.Law
@@ -163,7 +164,7 @@ pub fn sift<T>(
 
   claim result.trusted_aside == result.set_aside
     .map(sample => sample.position)
-    .filter(position => conflicts.is_trusted(trusted, position))
+    .filter(position => trust.is_trusted(trusted, position))
   claim if textbook.meets(given, weakest) { result.set_aside.is_empty() }
 
   // The kept samples are judged by the table that they would have by themselves.
@@ -174,12 +175,13 @@ pub fn sift<T>(
   }
 
   answers = Answers.tabulate(samples, equal, compare, hash)
-  trust = samples.map(is_trusted)
-  (kept, set_aside) = sieve.separate(answers, weakest, trust)
+  trust_by_sample = samples.map(is_trusted)
+  (kept, set_aside) = sieve.separate(answers, weakest, trust_by_sample)
   kept_answers = answers.among(kept)
   proof sieve.sound_samples_meet(answers, kept_answers, weakest, kept)
   (order, _) = kinds.classify_lawful(kept_answers)
-  trusted_aside = set_aside.map(sample => sample.position).filter(position => trust[position])
+  trusted_aside =
+    set_aside.map(sample => sample.position).filter(position => trust_by_sample[position])
   Sifting { samples, kept, order, set_aside, trusted_aside }
 }
 

@@ -2,7 +2,7 @@
 part proofs/sieve
 
 import ./answers { Answers, is_part }
-import ./conflicts { are_trusted, has_trusted_last, is_rising, is_split, is_trusted, leave_room }
+import ./conflicts { is_rising, is_split }
 import ./cycles
 import ./definitions { Law }
 import ./kinds { OrderKind }
@@ -10,6 +10,9 @@ import ./needs { SiftingLaw }
 import ./reasons { Reason, accuses }
 import ./tallies { are_free }
 import ./textbook
+import ./trust {
+  are_peers, conflicts_with_peers, is_trusted, trusted_are_last, untrusted_are_harmless,
+}
 import ./violations
 
 // A sample that stays aside.
@@ -24,13 +27,8 @@ pub spec fn are_sound(answers: Answers, weakest: OrderKind, kept: [Size]) -> Boo
   }
 }
 
-// If the sample is trusted, so are all of these.
-spec fn are_as_trusted(trusted: [Bool], sample: Size, positions: [Size]) -> Bool {
-  not is_trusted(trusted, sample) or are_trusted(trusted, positions)
-}
-
-// The reason is the first needed law that the sample breaks, alone or with kept samples that are as
-// trusted as it is, and the earliest such counterexample.
+// The reason is the first needed law that the sample breaks, alone or with kept samples that are
+// its peers, and the earliest such counterexample.
 pub spec fn has_first_reason(
   answers: Answers,
   weakest: OrderKind,
@@ -41,12 +39,12 @@ pub spec fn has_first_reason(
   reason = sample.reason
   needs.is_needed(reason.law, weakest)
     and accuses(answers, reason.law, reason.positions, sample.position, kept)
-    and are_as_trusted(trusted, sample.position, reason.positions)
+    and are_peers(trusted, sample.position, reason.positions)
     and reasons.are_evidence(answers, reason.law, reason.positions, reason.calls)
     and every law: SiftingLaw, positions: List<Size> {
       if needs.is_needed(law, weakest)
           and accuses(answers, law, positions, sample.position, kept)
-          and are_as_trusted(trusted, sample.position, positions) {
+          and are_peers(trusted, sample.position, positions) {
         needs.rank(reason.law) < needs.rank(law)
           or (reason.law == law and cycles.comes_no_later(reason.positions, positions))
       }
@@ -80,7 +78,12 @@ pub fn separate(
       has_first_reason(answers, weakest, trusted, kept, sample)
     }
 
-    reason = reasons.first_reason(answers, laws, position, peers_of(position, kept, trusted)) else {
+    reason = reasons.first_reason(
+      answers,
+      laws,
+      position,
+      trust.peers_of(position, kept, trusted),
+    ) else {
       prove false  // The kept samples have only grown since this one was refused.
       panic("the sample has no reason to stay aside")
     }
@@ -95,20 +98,6 @@ pub fn separate(
   (kept, set_aside)
 }
 
-// Returns the kept samples that this one's reason may hold. A trusted sample never stays aside for
-// an untrusted one, so naming one would point its owner at the wrong sample.
-fn peers_of(sample: Size, kept: [Size], trusted: [Bool]) -> List<Size> {
-  proved require is_rising(trusted.size, kept) and sample < trusted.size
-  claim is_rising(trusted.size, result) and every other in result { kept.has(other) }
-  claim every answers: Answers, law: SiftingLaw, positions: List<Size> {
-    accuses(answers, law, positions, sample, result)
-      == (accuses(answers, law, positions, sample, kept)
-        and are_as_trusted(trusted, sample, positions))
-  }
-
-  kept.filter(other => trusted[other] or not trusted[sample])
-}
-
 // Puts back each sample that makes no conflict with those kept by then, the most recent first.
 fn put_back(
   answers: Answers,
@@ -119,7 +108,8 @@ fn put_back(
 ) {
   proved require needs.are_in_order(laws) and not laws.has(:checked(:no_cycles))
   proved require is_split(answers.size, kept, aside) and are_free(answers, laws, kept)
-  proved require leave_room(answers, laws, trusted, kept) and has_trusted_last(trusted, aside)
+  proved require untrusted_are_harmless(answers, laws, trusted, kept)
+    and trusted_are_last(trusted, aside)
   claim is_split(answers.size, kept, aside) and are_free(answers, laws, kept)
   claim every sample in aside { conflicts_with_peers(answers, laws, trusted, sample, kept) }
 
@@ -130,27 +120,12 @@ fn put_back(
     }
 
     // No untrusted sample is put back until every trusted one has been tried.
-    invariant has_trusted_last(trusted, aside[..at])
+    invariant trusted_are_last(trusted, aside[..at])
     invariant if at > 0 and is_trusted(trusted, aside[at - 1]) {
-      leave_room(answers, laws, trusted, kept)
+      untrusted_are_harmless(answers, laws, trusted, kept)
     }
 
     if reasons.first_reason(answers, laws, aside[at], kept) is not none { continue }
     kept = reasons.joined(kept, aside.remove(at))
-  }
-}
-
-// The sample breaks one of the laws, alone or with kept samples that are as trusted as it is.
-spec fn conflicts_with_peers(
-  answers: Answers,
-  laws: [SiftingLaw],
-  trusted: [Bool],
-  sample: Size,
-  kept: [Size],
-) -> Bool {
-  any law in laws {
-    any positions: List<Size> {
-      accuses(answers, law, positions, sample, kept) and are_as_trusted(trusted, sample, positions)
-    }
   }
 }

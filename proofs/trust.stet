@@ -1,7 +1,7 @@
 // An untrusted sample whose count is zero stands in the way of no trusted one.
-part of conflicts
+part of trust
 
-proof fn no_count_leaves_room(
+pub proof fn no_count_means_harmless(
   answers: Answers,
   laws: [SiftingLaw],
   trusted: [Bool],
@@ -9,12 +9,13 @@ proof fn no_count_leaves_room(
   by_sample: [Int],
 ) {
   require not laws.has(:checked(:no_cycles))
-  require are_counts(answers, laws, kept, by_sample), only_trusted_count(trusted, kept, by_sample)
+  require are_counts(answers, laws, kept, by_sample),
+    untrusted_have_no_count(trusted, kept, by_sample)
   require every sample in 0..answers.size {
     if is_trusted(trusted, sample) { kept.has(sample) }
   }
 
-  claim leave_room(answers, laws, trusted, kept)
+  claim untrusted_are_harmless(answers, laws, trusted, kept)
 
   prove every law in laws {
     every positions: List<Size> {
