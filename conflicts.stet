@@ -1,4 +1,4 @@
-// Counts the conflicts that each sample is in, and sets samples aside until there are none.
+// Counts the conflicts that each sample is in, as samples come and go.
 //
 // A conflict is a law and a set of different samples that breaks it, however they're arranged.
 
@@ -6,8 +6,8 @@ import ./answers { Answers }
 import ./blame
 import ./definitions { Law }
 import ./needs { SiftingLaw }
-import ./tallies { are_free, tally_among, total }
-import ./trust { is_trusted, trusted_are_last, untrusted_are_harmless, untrusted_have_no_count }
+import ./position_lists { is_rising }
+import ./tallies { tally_among, total }
 import ./violations
 
 // Returns the laws that there may be conflicts with. Counting under a law about three values takes
@@ -27,83 +27,25 @@ pub fn laws_at_stake(answers: Answers, laws: [SiftingLaw]) -> List<SiftingLaw> {
   })
 }
 
-// The kept samples are in rising order, and each sample is either kept or aside, once.
-pub spec fn is_split(size: Int, kept: [Size], aside: [Size]) -> Bool {
-  is_rising(size, kept)
-    and (every sample in aside { sample < size })
-    and aside.all_distinct(sample => sample)
-    and every sample in 0..size { kept.has(sample) != aside.has(sample) }
-}
+// Returns, for each position, the number of conflicts among these samples that it's in.
+pub fn count_among(answers: Answers, laws: [SiftingLaw], samples: [Size]) -> List<Int> {
+  proved require not laws.has(:checked(:no_cycles)) and is_rising(answers.size, samples)
+  claim are_counts(answers, laws, samples, result)
 
-pub spec fn is_rising(size: Int, samples: [Size]) -> Bool {
-  every j in 0..samples.size {
-    samples[j] < size and every i in 0..j { samples[i] < samples[j] }
-  }
-}
-
-// Returns the samples that are left, in their own order, and those that were set aside, in turn.
-pub fn remove_all(
-  answers: Answers,
-  laws: [SiftingLaw],
-  trusted: [Bool],
-) -> (List<Size>, List<Size>) {
-  proved require not laws.has(:checked(:no_cycles)) and trusted.size == answers.size
-  claim is_split(answers.size, result.0, result.1)
-  claim are_free(answers, laws, result.0)
-  claim untrusted_are_harmless(answers, laws, trusted, result.0)
-    and trusted_are_last(trusted, result.1)
-
-  var kept = List<Size>(), conflicts_by_sample = List.filled(answers.size, 0)
-  for sample in 0..answers.size {
-    invariant kept.size == sample and every i in 0..sample { kept[i] == i }
-
+  var by_sample = List.filled(answers.size, 0)
+  for done, sample in samples {
     // The counts are those of the samples so far, as if there were no others.
-    invariant are_counts(answers, laws, kept, conflicts_by_sample)
+    invariant are_counts(answers, laws, samples[..done], by_sample)
 
-    recount(answers, laws, sample, kept, 1, edit conflicts_by_sample)
-    spec before = kept
-    kept.push(sample)
+    recount(answers, laws, sample, samples[..done], 1, edit by_sample)
     prove every position in 0..answers.size {
-      total(answers, laws, position, [], kept)
-        == total(answers, laws, position, [], before)
-          + total(answers, laws, position, [sample], before)
+      total(answers, laws, position, [], samples[..done + 1])
+        == total(answers, laws, position, [], samples[..done])
+          + total(answers, laws, position, [sample], samples[..done])
     }
   }
 
-  var aside = List<Size>()
-  while find_next(kept, conflicts_by_sample, trusted) is some(at) {
-    invariant is_split(answers.size, kept, aside)
-
-    // A conflict that holds trusted samples counts as any other does.
-    invariant are_counts(answers, laws, kept, conflicts_by_sample)
-
-    // Once a trusted sample has gone, the untrusted ones that are left stay out of every conflict.
-    invariant if aside.any(sample => is_trusted(trusted, sample)) {
-      untrusted_have_no_count(trusted, kept, conflicts_by_sample)
-        and untrusted_are_harmless(answers, laws, trusted, kept)
-    }
-
-    prove if trusted[kept[at]] and not aside.any(sample => is_trusted(trusted, sample)) {
-      untrusted_are_harmless(answers, laws, trusted, kept)
-    } by {
-      trust.no_count_means_harmless(answers, laws, trusted, kept, conflicts_by_sample)
-    }
-
-    spec before = kept
-    sample = kept.remove(at)
-    prove every position in 0..answers.size {
-      total(answers, laws, position, [], before)
-        == total(answers, laws, position, [], kept) + total(answers, laws, position, [sample], kept)
-    } by {
-      tallies.total_without(answers, laws, position, before, at)
-    }
-
-    recount(answers, laws, sample, kept, -1, edit conflicts_by_sample)
-    aside.push(sample)
-  }
-
-  proof tallies.no_count_means_no_conflict(answers, laws, kept)
-  (kept, aside)
+  by_sample
 }
 
 // Each sample's count is the number of conflicts among the kept samples that it's in.
@@ -118,53 +60,9 @@ pub spec fn are_counts(
   }
 }
 
-// Returns where in `kept` the next sample to set aside is, or none if there are no conflicts.
-// Trusted samples go only when the conflicts that are left hold no others, as trust.stet explains.
-fn find_next(kept: [Size], by_sample: [Int], trusted: [Bool]) -> Size? {
-  proved require every sample in kept { sample < by_sample.size and sample < trusted.size }
-  claim if result is some(at) {
-    at < kept.size and trusted[kept[at]] == untrusted_have_no_count(trusted, kept, by_sample)
-  } else {
-    every sample in kept { by_sample[sample] <= 0 }
-  }
-
-  find_worst(kept, by_sample, sample => not trusted[sample])
-    else find_worst(kept, by_sample, sample => trusted[sample])
-}
-
-// Returns where in `kept` the last of the candidates in the most conflicts is, or none if no
-// candidate is in any.
-fn find_worst(kept: [Size], by_sample: [Int], is_candidate: pure fn(Size) -> Bool) -> Size? {
-  claim if result is some(at) {
-    at < kept.size and is_candidate(kept[at]) and by_sample[kept[at]] > 0
-  } else {
-    every sample in kept {
-      if is_candidate(sample) { by_sample[sample] <= 0 }
-    }
-  }
-
-  var worst: Size? = none, most = 1
-  for at, sample in kept {
-    invariant if worst is some(found) {
-      found < at and is_candidate(kept[found]) and by_sample[kept[found]] == most and most > 0
-    } else {
-      most == 1 and every earlier in kept[..at] {
-        if is_candidate(earlier) { by_sample[earlier] <= 0 }
-      }
-    }
-
-    if by_sample[sample] >= most and is_candidate(sample) {
-      worst = at
-      most = by_sample[sample]
-    }
-  }
-
-  worst
-}
-
 // For each conflict that's made of the sample and any of the others, adds `change` to the count of
 // each sample in it. That's 1 as the sample joins them, and -1 as it leaves.
-fn recount(
+pub fn recount(
   answers: Answers,
   laws: [SiftingLaw],
   sample: Size,

@@ -4,7 +4,8 @@ part proofs/counts
 
 import ./answers { Answers }
 import ./definitions { Law }
-import ./violations { are_different, breaks, is_kept }
+import ./position_lists { are_different }
+import ./violations { breaks, is_kept }
 
 // A violation is a set of different samples that breaks a law, however they're arranged. Cycles
 // aren't counted.

@@ -2,6 +2,7 @@
 part proofs/cycles
 
 import ./answers { Answers }
+import ./position_lists { comes_no_later }
 
 // A chain is a list of samples in which each is less than the next.
 pub spec fn is_chain(answers: Answers, chain: [Size]) -> Bool {
@@ -12,12 +13,6 @@ pub spec fn is_chain(answers: Answers, chain: [Size]) -> Bool {
 
 pub spec fn is_cycle(answers: Answers, cycle: [Size]) -> Bool {
   is_chain(answers, cycle) and answers.is_less(cycle[cycle.size - 1], cycle[0])
-}
-
-// The shorter of two lists comes first. Of two that are as long, it's the one with the earlier
-// first position, then the earlier second, and so on.
-pub spec fn comes_no_later(positions: [Size], other: [Size]) -> Bool {
-  positions.size < other.size or (positions.size == other.size and positions <= other)
 }
 
 pub fn shortest_cycle(answers: Answers) -> List<Size>? {

@@ -5,13 +5,13 @@ pub module
 
 import ./answers { Answers, is_part }
 import ./blame
-import ./conflicts
 import ./definitions
 import ./evidence
 import ./kinds
 import ./layout { has_lines }
 import ./needs
 import ./ordering
+import ./position_lists { are_different, is_split }
 import ./reasons
 import ./report_text { report_line_count }
 import ./search
@@ -57,7 +57,7 @@ pub fn check<T>(
 
   claim identical(result.samples, old samples)
   claim search.are_findings_of(given, result.findings)
-  claim every finding in result.findings { violations.are_different(finding.positions) }
+  claim every finding in result.findings { are_different(finding.positions) }
   claim search.are_in_order(result.findings)
   claim search.have_evidence(given, result.findings)
   claim search.are_counted(given, result.findings)
@@ -157,7 +157,7 @@ pub fn sift<T>(
   spec trusted = (old samples).map(is_trusted)
 
   claim identical(result.samples, old samples)
-  claim conflicts.is_split(given.size, result.kept, result.set_aside.map(sample => sample.position))
+  claim is_split(given.size, result.kept, result.set_aside.map(sample => sample.position))
   claim every sample in result.set_aside {
     sieve.has_first_reason(given, weakest, trusted, result.kept, sample)
   }

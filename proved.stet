@@ -2,14 +2,13 @@
 // passes it. These look their answers up in arbitrary tables, so they stand for any functions.
 import ./answers { Answers, is_part, same_answers_make_one_table }
 import ./blame
-import ./conflicts
 import ./counts
-import ./cycles
 import ./evidence
 import ./kinds
 import ./laws { Call, Law, OrderKind, Ordering, Report, Sifting, SiftingLaw }
 import ./layout { has_lines }
 import ./needs
+import ./position_lists { are_different, comes_no_later, is_split }
 import ./report_text { report_line_count }
 import ./search
 import ./shuffling
@@ -79,9 +78,9 @@ pub fn counterexamples(functions: Functions, samples: [Int]) -> Report<Int> {
   // as short and no later. That goes for a cycle whichever of its samples it's written from.
   claim every law: Law, positions: List<Size> {
     if are_among(samples, positions)
-        and (law == :no_cycles or violations.are_different(positions))
+        and (law == :no_cycles or are_different(positions))
         and functions.break_law(law, positions.map(i => samples[i])) {
-      result.finding(law) is some(finding) and cycles.comes_no_later(finding.positions, positions)
+      result.finding(law) is some(finding) and comes_no_later(finding.positions, positions)
     }
   }
 
@@ -255,11 +254,7 @@ fn Functions.sift(self, samples: [Int], weakest: OrderKind) -> Sifting<Int> {
 
   // These repeat the claims of `laws.sift`, for a table that the proofs below can name.
   claim is_table_of(answers, self, samples) and result.samples == samples
-  claim conflicts.is_split(
-    samples.size,
-    result.kept,
-    result.set_aside.map(sample => sample.position),
-  )
+  claim is_split(samples.size, result.kept, result.set_aside.map(sample => sample.position))
   claim every sample in result.set_aside {
     sieve.has_first_reason(answers, weakest, samples.map(a => @trust(a)), result.kept, sample)
   }
@@ -318,18 +313,14 @@ pub fn sound_samples(
 // These are different samples: the one that's aside, and otherwise only kept ones.
 spec fn are_with_kept(sifting: Sifting<Int>, aside: Size, positions: [Size]) -> Bool {
   are_among(sifting.samples, positions)
-    and violations.are_different(positions)
+    and are_different(positions)
     and positions.has(aside)
     and every position in positions { position == aside or sifting.kept.has(position) }
 }
 
 pub fn reasons(functions: Functions, samples: [Int], weakest: OrderKind) -> Sifting<Int> {
   claim result.samples == samples
-  claim conflicts.is_split(
-    samples.size,
-    result.kept,
-    result.set_aside.map(sample => sample.position),
-  )
+  claim is_split(samples.size, result.kept, result.set_aside.map(sample => sample.position))
 
   // No sample is set aside needlessly.
   claim every sample in result.set_aside {
@@ -357,8 +348,7 @@ pub fn reasons(functions: Functions, samples: [Int], weakest: OrderKind) -> Sift
             or positions.all(i => functions.trust(samples[i])))
           and functions.break_sifting_law(law, positions.map(i => samples[i])) {
         needs.rank(sample.reason.law) < needs.rank(law)
-          or (sample.reason.law == law
-            and cycles.comes_no_later(sample.reason.positions, positions))
+          or (sample.reason.law == law and comes_no_later(sample.reason.positions, positions))
       }
     }
   }
@@ -366,7 +356,7 @@ pub fn reasons(functions: Functions, samples: [Int], weakest: OrderKind) -> Sift
   sifting = functions.sift(samples, weakest)
   spec answers = functions.tabulate(samples)
   prove every law: SiftingLaw, positions: List<Size> {
-    if are_among(samples, positions) and violations.are_different(positions) {
+    if are_among(samples, positions) and are_different(positions) {
       tallies.breaks(answers, law, positions)
         == functions.break_sifting_law(law, positions.map(i => samples[i]))
     }
@@ -469,7 +459,7 @@ proof fn sifting_replay_agrees(
   positions: List<Size>,
 ) {
   require is_table_of(answers, functions, samples), are_among(samples, positions)
-  require violations.are_different(positions)
+  require are_different(positions)
   claim tallies.breaks(answers, law, positions)
     == functions.break_sifting_law(law, positions.map(i => samples[i]))
 

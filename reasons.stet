@@ -1,10 +1,10 @@
 // Finds why a sample can't join those that are kept.
 import ./answers { Answers }
 import ./conflicts
-import ./cycles { comes_no_later }
 import ./definitions { Law }
 import ./evidence { Call }
 import ./needs { SiftingLaw }
+import ./position_lists { comes_no_later, is_rising, joined }
 import ./tallies
 import ./violations
 
@@ -70,9 +70,7 @@ pub spec fn are_evidence(
 // first law that has one.
 pub fn first_reason(answers: Answers, laws: [SiftingLaw], sample: Size, kept: [Size]) -> Reason? {
   proved require needs.are_in_order(laws) and not laws.has(:checked(:no_cycles))
-  proved require conflicts.is_rising(answers.size, kept)
-    and sample < answers.size
-    and not kept.has(sample)
+  proved require is_rising(answers.size, kept) and sample < answers.size and not kept.has(sample)
   claim if result is some(reason) {
     laws.has(reason.law)
       and is_earliest(answers, reason.law, reason.positions, sample, kept)
@@ -98,26 +96,9 @@ pub fn first_reason(answers: Answers, laws: [SiftingLaw], sample: Size, kept: [S
   none
 }
 
-// Returns the kept samples with one more, in rising order.
-pub fn joined(kept: [Size], sample: Size) -> List<Size> {
-  claim every position: Size {
-    result.has(position) == (position == sample or kept.has(position))
-  }
-
-  claim every size: Int {
-    if conflicts.is_rising(size, kept) and sample < size and not kept.has(sample) {
-      conflicts.is_rising(size, result)
-    }
-  }
-
-  var among = copy kept
-  among.insert(kept.partition_point(position => position < sample), sample)
-  among
-}
-
 fn counterexample(answers: Answers, law: SiftingLaw, sample: Size, among: [Size]) -> List<Size>? {
   proved require law != :checked(:no_cycles)
-  proved require conflicts.is_rising(answers.size, among) and among.has(sample)
+  proved require is_rising(answers.size, among) and among.has(sample)
   claim is_earliest(answers, law, result, sample, among)
 
   match law {
@@ -131,7 +112,7 @@ fn counterexample(answers: Answers, law: SiftingLaw, sample: Size, among: [Size]
 
 fn first_pair(answers: Answers, law: SiftingLaw, sample: Size, among: [Size]) -> List<Size>? {
   proved require law.shape() == :pair
-  proved require conflicts.is_rising(answers.size, among) and among.has(sample)
+  proved require is_rising(answers.size, among) and among.has(sample)
   claim is_earliest(answers, law, result, sample, among)
 
   for done, a in among {
@@ -151,7 +132,7 @@ fn first_pair(answers: Answers, law: SiftingLaw, sample: Size, among: [Size]) ->
 
 fn first_triple(answers: Answers, law: Law, sample: Size, among: [Size]) -> List<Size>? {
   proved require law.shape == :triple
-  proved require conflicts.is_rising(answers.size, among) and among.has(sample)
+  proved require is_rising(answers.size, among) and among.has(sample)
   claim is_earliest(answers, :checked(law), result, sample, among)
 
   for i, a in among {

@@ -2,11 +2,12 @@
 part proofs/sieve
 
 import ./answers { Answers, is_part }
-import ./conflicts { is_rising, is_split }
-import ./cycles
+import ./choosing
+import ./conflicts
 import ./definitions { Law }
 import ./kinds { OrderKind }
 import ./needs { SiftingLaw }
+import ./position_lists { are_different, comes_no_later, is_rising, is_split }
 import ./reasons { Reason, accuses }
 import ./tallies { are_free }
 import ./textbook
@@ -46,7 +47,7 @@ pub spec fn has_first_reason(
           and accuses(answers, law, positions, sample.position, kept)
           and are_peers(trusted, sample.position, positions) {
         needs.rank(reason.law) < needs.rank(law)
-          or (reason.law == law and cycles.comes_no_later(reason.positions, positions))
+          or (reason.law == law and comes_no_later(reason.positions, positions))
       }
     }
 }
@@ -68,7 +69,7 @@ pub fn separate(
   claim if textbook.meets(answers, weakest) { result.1.is_empty() }
 
   laws = conflicts.laws_at_stake(answers, needs.laws_for(weakest))
-  var (kept, aside) = conflicts.remove_all(answers, laws, trusted)
+  var (kept, aside) = choosing.set_aside_in_turn(answers, laws, trusted)
   put_back(answers, laws, trusted, edit kept, edit aside)
 
   // The reasons are found last, since a sample that was put back later may give an earlier one.
@@ -126,6 +127,6 @@ fn put_back(
     }
 
     if reasons.first_reason(answers, laws, aside[at], kept) is not none { continue }
-    kept = reasons.joined(kept, aside.remove(at))
+    kept = position_lists.joined(kept, aside.remove(at))
   }
 }

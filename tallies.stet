@@ -5,7 +5,8 @@ part proofs/tallies
 import ./answers { Answers }
 import ./counts { includes }
 import ./needs { SiftingLaw }
-import ./violations { are_different }
+import ./position_lists { are_different }
+import ./violations
 
 // These are different samples, and in this arrangement they break the law.
 pub spec fn breaks(answers: Answers, law: SiftingLaw, positions: [Size]) -> Bool {

@@ -14,8 +14,9 @@
 part proofs/trust
 
 import ./answers { Answers }
-import ./conflicts { are_counts, is_rising }
+import ./conflicts { are_counts }
 import ./needs { SiftingLaw }
+import ./position_lists { is_rising }
 import ./reasons { accuses }
 import ./tallies
 

@@ -7,6 +7,7 @@ part proofs/violations
 import ./answers { Answers }
 import ./cycles
 import ./definitions { Law }
+import ./position_lists { are_different, comes_no_later }
 
 // Returns the positions of the earliest samples that break the law, among the fewest that do.
 pub fn counterexample(answers: Answers, law: Law) -> List<Size>? {

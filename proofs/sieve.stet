@@ -14,7 +14,7 @@ pub proof fn sound_samples_meet(answers: Answers, rest: Answers, weakest: OrderK
   }
 
   prove every law: Law, positions: List<Size> {
-    if law != :no_cycles and violations.are_different(positions) {
+    if law != :no_cycles and are_different(positions) {
       not violations.breaks(rest, law, positions)
     }
   } by {

@@ -26,19 +26,10 @@ pub spec fn breaks(answers: Answers, law: Law, positions: [Size]) -> Bool {
   }
 }
 
-pub spec fn are_different(positions: [Size]) -> Bool {
-  claim if positions is [a, b] { result == (a != b) }
-  claim if positions is [a, b, c] { result == (a != b and a != c and b != c) }
-
-  every i in 0..positions.size {
-    every j in 0..i { positions[i] != positions[j] }
-  }
-}
-
 pub spec fn is_first_break(answers: Answers, law: Law, positions: [Size]) -> Bool {
   breaks(answers, law, positions) and are_different(positions) and every other: List<Size> {
     if breaks(answers, law, other) and (law == :no_cycles or are_different(other)) {
-      cycles.comes_no_later(positions, other)
+      comes_no_later(positions, other)
     }
   }
 }
@@ -54,7 +45,7 @@ proof fn shortest_cycle_has_no_repeats(answers: Answers, cycle: [Size]) {
   require cycle.size <= 1 << 48
   require cycles.is_cycle(answers, cycle)
   require every other: List<Size> {
-    if cycles.is_cycle(answers, other) { cycles.comes_no_later(cycle, other) }
+    if cycles.is_cycle(answers, other) { comes_no_later(cycle, other) }
   }
 
   claim are_different(cycle)
@@ -65,7 +56,7 @@ proof fn shortest_cycle_has_no_repeats(answers: Answers, cycle: [Size]) {
   } by {
     if cycle[i] == cycle[j] {
       repeat_closes_a_cycle(answers, cycle, j, i)
-      prove cycles.comes_no_later(cycle, cycle[j..i])
+      prove comes_no_later(cycle, cycle[j..i])
     }
   }
 }
