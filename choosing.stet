@@ -1,9 +1,10 @@
 // Chooses the samples to set aside, one at a time, until there are no conflicts.
 import ./answers { Answers }
+import ./breaking { are_free }
 import ./conflicts { are_counts, recount }
 import ./needs { SiftingLaw }
 import ./position_lists { is_split }
-import ./tallies { are_free, total }
+import ./tallies { total }
 import ./trust { is_trusted, trusted_are_last, untrusted_are_harmless, untrusted_have_no_count }
 
 // Returns the samples that are left, in their own order, and those that were set aside, in turn.

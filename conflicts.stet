@@ -4,6 +4,7 @@
 
 import ./answers { Answers }
 import ./blame
+import ./breaking { breaks_sifting_law }
 import ./definitions { Law }
 import ./needs { SiftingLaw }
 import ./position_lists { is_rising }
@@ -16,7 +17,8 @@ import ./violations
 pub fn laws_at_stake(answers: Answers, laws: [SiftingLaw]) -> List<SiftingLaw> {
   claim every law in result { laws.has(law) }
   claim every law in laws {
-    result.has(law) or every positions: List<Size> { not tallies.breaks(answers, law, positions) }
+    result.has(law)
+      or every positions: List<Size> { not breaks_sifting_law(answers, law, positions) }
   }
 
   claim if needs.are_in_order(laws) { needs.are_in_order(result) }
@@ -172,7 +174,7 @@ spec fn has_recounted(
 
 pub fn pair_breaks(answers: Answers, law: SiftingLaw, a: Size, b: Size) -> Bool {
   claim if law.shape() == :pair and a < answers.size and b < answers.size {
-    result == tallies.breaks(answers, law, [a, b])
+    result == breaks_sifting_law(answers, law, [a, b])
   }
 
   match law {

@@ -3,9 +3,9 @@
 part proofs/counts
 
 import ./answers { Answers }
+import ./breaking { breaks, is_kept }
 import ./definitions { Law }
 import ./position_lists { are_different }
-import ./violations { breaks, is_kept }
 
 // A violation is a set of different samples that breaks a law, however they're arranged. Cycles
 // aren't counted.

@@ -1,8 +1,8 @@
 // The calls that show a counterexample to be one.
 import ./answers { Answers }
+import ./breaking { breaks }
 import ./definitions { Law }
 import ./ordering { Ordering }
-import ./violations
 
 // A call of one of the author's functions: the positions of its arguments, and then its answer.
 pub type Call = equal(Size, Size, Bool) | compare(Size, Size, Ordering) | hash(Size, u64)
@@ -28,15 +28,13 @@ pub spec fn gives(answers: Answers, call: Call) -> Bool {
 pub spec fn are_evidence(answers: Answers, law: Law, positions: [Size], calls: [Call]) -> Bool {
   (every call in calls { is_about(call, positions) and gives(answers, call) })
     and every other: Answers {
-      if calls.all(call => gives(other, call)) { violations.breaks(other, law, positions) }
+      if calls.all(call => gives(other, call)) { breaks(other, law, positions) }
     }
 }
 
 // Returns the calls whose answers can't all stand, given a counterexample to the law.
 pub fn calls_for(answers: Answers, law: Law, positions: [Size]) -> List<Call> {
-  claim if violations.breaks(answers, law, positions) {
-    are_evidence(answers, law, positions, result)
-  }
+  claim if breaks(answers, law, positions) { are_evidence(answers, law, positions, result) }
 
   match (law, positions) {
     (:equal_reflexive, [a]) => [equal(answers, a, a)]

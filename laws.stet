@@ -19,7 +19,6 @@ import ./sieve
 import ./sifting_text { sifting_line_count }
 import ./textbook
 import ./trust
-import ./violations
 
 pub type Law = definitions.Law
 pub type SiftingLaw = needs.SiftingLaw
@@ -178,7 +177,7 @@ pub fn sift<T>(
   trust_by_sample = samples.map(is_trusted)
   (kept, set_aside) = sieve.separate(answers, weakest, trust_by_sample)
   kept_answers = answers.among(kept)
-  proof sieve.sound_samples_meet(answers, kept_answers, weakest, kept)
+  proof sieve.free_samples_meet(answers, kept_answers, weakest, kept)
   (order, _) = kinds.classify_lawful(kept_answers)
   trusted_aside =
     set_aside.map(sample => sample.position).filter(position => trust_by_sample[position])

@@ -2,7 +2,7 @@
 // passes it. These look their answers up in arbitrary tables, so they stand for any functions.
 import ./answers { Answers, is_part, same_answers_make_one_table }
 import ./blame
-import ./counts
+import ./breaking { breaks, breaks_sifting_law }
 import ./evidence
 import ./kinds
 import ./laws { Call, Law, OrderKind, Ordering, Report, Sifting, SiftingLaw }
@@ -14,9 +14,7 @@ import ./search
 import ./shuffling
 import ./sieve
 import ./sifting_text { sifting_line_count }
-import ./tallies
 import ./textbook
-import ./violations
 
 pub data Functions {
   equalities: Set<(Int, Int)>,
@@ -94,7 +92,7 @@ pub fn counterexamples(functions: Functions, samples: [Int]) -> Report<Int> {
 
   prove every law: Law, positions: List<Size> {
     if are_among(samples, positions) and functions.break_law(law, positions.map(i => samples[i])) {
-      violations.breaks(answers, law, positions)
+      breaks(answers, law, positions)
     }
   }
 
@@ -357,7 +355,7 @@ pub fn reasons(functions: Functions, samples: [Int], weakest: OrderKind) -> Sift
   spec answers = functions.tabulate(samples)
   prove every law: SiftingLaw, positions: List<Size> {
     if are_among(samples, positions) and are_different(positions) {
-      tallies.breaks(answers, law, positions)
+      breaks_sifting_law(answers, law, positions)
         == functions.break_sifting_law(law, positions.map(i => samples[i]))
     }
   } by {
@@ -445,7 +443,7 @@ proof fn replay_agrees(
   positions: List<Size>,
 ) {
   require is_table_of(answers, functions, samples), are_among(samples, positions)
-  claim violations.breaks(answers, law, positions)
+  claim breaks(answers, law, positions)
       == functions.break_law(law, positions.map(i => samples[i])) by {
     cases law
   }
@@ -460,7 +458,7 @@ proof fn sifting_replay_agrees(
 ) {
   require is_table_of(answers, functions, samples), are_among(samples, positions)
   require are_different(positions)
-  claim tallies.breaks(answers, law, positions)
+  claim breaks_sifting_law(answers, law, positions)
     == functions.break_sifting_law(law, positions.map(i => samples[i]))
 
   if law is :checked(checked) {

@@ -1,11 +1,11 @@
 // Finds why a sample can't join those that are kept.
 import ./answers { Answers }
+import ./breaking { breaks_sifting_law }
 import ./conflicts
 import ./definitions { Law }
 import ./evidence { Call }
 import ./needs { SiftingLaw }
 import ./position_lists { comes_no_later, is_rising, joined }
-import ./tallies
 import ./violations
 
 // A law that a sample breaks, alone or with samples that are kept, and a counterexample to it.
@@ -25,7 +25,7 @@ pub spec fn accuses(
   sample: Size,
   others: [Size],
 ) -> Bool {
-  tallies.breaks(answers, law, positions)
+  breaks_sifting_law(answers, law, positions)
     and positions.has(sample)
     and every position in positions { position == sample or others.has(position) }
 }
@@ -62,7 +62,9 @@ pub spec fn are_evidence(
     evidence.is_about(call, positions) and evidence.gives(answers, call)
   })
     and every other: Answers {
-      if calls.all(call => evidence.gives(other, call)) { tallies.breaks(other, law, positions) }
+      if calls.all(call => evidence.gives(other, call)) {
+        breaks_sifting_law(other, law, positions)
+      }
     }
 }
 
@@ -162,7 +164,9 @@ fn first_triple(answers: Answers, law: Law, sample: Size, among: [Size]) -> List
 }
 
 fn calls_for(answers: Answers, law: SiftingLaw, positions: [Size]) -> List<Call> {
-  claim if tallies.breaks(answers, law, positions) { are_evidence(answers, law, positions, result) }
+  claim if breaks_sifting_law(answers, law, positions) {
+    are_evidence(answers, law, positions, result)
+  }
 
   match (law, positions) {
     (:checked(checked), _) => evidence.calls_for(answers, checked, positions)

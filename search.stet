@@ -1,6 +1,7 @@
 // Tries each law in turn, and gathers what's known about those that are broken.
 import ./answers { Answers }
 import ./blame
+import ./breaking { is_first_break, is_kept }
 import ./counts
 import ./definitions { Law }
 import ./evidence { Call }
@@ -61,9 +62,8 @@ pub fn find_all(answers: Answers, edit blame_by_sample: [Int]) -> List<Finding> 
 // Each finding has the earliest of the shortest counterexamples, which uses no sample twice, and
 // each law without a finding is kept.
 pub spec fn are_findings_of(answers: Answers, findings: [Finding]) -> Bool {
-  (every finding in findings {
-    violations.is_first_break(answers, finding.law, finding.positions)
-  }) and every law: Law { is_covered(answers, findings, law) }
+  (every finding in findings { is_first_break(answers, finding.law, finding.positions) })
+    and every law: Law { is_covered(answers, findings, law) }
 }
 
 // No law is reported twice, and they're in the order of `Law.all`.
@@ -84,7 +84,7 @@ pub spec fn are_counted(answers: Answers, findings: [Finding]) -> Bool {
 }
 
 spec fn is_covered(answers: Answers, findings: [Finding], law: Law) -> Bool {
-  violations.is_kept(answers, law) or findings.any(finding => finding.law == law)
+  is_kept(answers, law) or findings.any(finding => finding.law == law)
 }
 
 pub proof fn findings_match_the_textbook(answers: Answers, findings: [Finding]) {

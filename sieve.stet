@@ -2,6 +2,7 @@
 part proofs/sieve
 
 import ./answers { Answers, is_part }
+import ./breaking { are_free, breaks, breaks_sifting_law }
 import ./choosing
 import ./conflicts
 import ./definitions { Law }
@@ -9,24 +10,13 @@ import ./kinds { OrderKind }
 import ./needs { SiftingLaw }
 import ./position_lists { are_different, comes_no_later, is_rising, is_split }
 import ./reasons { Reason, accuses }
-import ./tallies { are_free }
 import ./textbook
 import ./trust {
   are_peers, conflicts_with_peers, is_trusted, trusted_are_last, untrusted_are_harmless,
 }
-import ./violations
 
 // A sample that stays aside.
 pub data SetAside { position: Size, reason: Reason }
-
-// None of the kept samples break a law that this kind of order needs, alone or together.
-pub spec fn are_sound(answers: Answers, weakest: OrderKind, kept: [Size]) -> Bool {
-  every law: SiftingLaw, positions: List<Size> {
-    if needs.is_needed(law, weakest) and tallies.breaks(answers, law, positions) {
-      not positions.all(position => kept.has(position))
-    }
-  }
-}
 
 // The reason is the first needed law that the sample breaks, alone or with kept samples that are
 // its peers, and the earliest such counterexample.
@@ -61,7 +51,7 @@ pub fn separate(
 ) -> (List<Size>, List<SetAside>) {
   proved require trusted.size == answers.size
   claim is_split(answers.size, result.0, result.1.map(sample => sample.position))
-  claim are_sound(answers, weakest, result.0)
+  claim are_free(answers, needs.laws_for(weakest), result.0)
   claim every sample in result.1 {
     has_first_reason(answers, weakest, trusted, result.0, sample)
   }

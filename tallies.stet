@@ -3,30 +3,9 @@
 part proofs/tallies
 
 import ./answers { Answers }
+import ./breaking { are_free, breaks_sifting_law }
 import ./counts { includes }
 import ./needs { SiftingLaw }
-import ./position_lists { are_different }
-import ./violations
-
-// These are different samples, and in this arrangement they break the law.
-pub spec fn breaks(answers: Answers, law: SiftingLaw, positions: [Size]) -> Bool {
-  are_different(positions)
-    and (every position in positions { position < answers.size })
-    and match law {
-      :checked(checked) => violations.breaks(answers, checked, positions)
-      :all_ordered => positions is [a, b] and answers.compare(a, b) == :unordered
-      :ties_equal => positions is [a, b] and answers.is_tied(a, b) and not answers.equal(a, b)
-    }
-}
-
-// None of these samples break any of the laws, alone or together.
-pub spec fn are_free(answers: Answers, laws: [SiftingLaw], samples: [Size]) -> Bool {
-  every law in laws {
-    every positions: List<Size> {
-      if breaks(answers, law, positions) { not positions.all(position => samples.has(position)) }
-    }
-  }
-}
 
 // A conflict is a set of samples that breaks a law, however they're arranged.
 pub spec fn is_conflict(answers: Answers, law: SiftingLaw, set: [Int]) -> Bool {
@@ -36,7 +15,7 @@ pub spec fn is_conflict(answers: Answers, law: SiftingLaw, set: [Int]) -> Bool {
     :all_ordered | :ties_equal => set is [a, b]
       and 0 <= a < answers.size
       and 0 <= b < answers.size
-      and (breaks(answers, law, [a, b]) or breaks(answers, law, [b, a]))
+      and (breaks_sifting_law(answers, law, [a, b]) or breaks_sifting_law(answers, law, [b, a]))
   }
 }
 

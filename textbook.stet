@@ -1,10 +1,10 @@
 // What a textbook means by an equivalence and an order, and proofs that the package's laws add up
 // to just that. A law that was missing, or too strict, would fail here.
 import ./answers { Answers }
+import ./breaking { breaks, is_kept }
 import ./definitions { Law }
 import ./kinds { OrderKind }
 import ./ordering { Ordering }
-import ./violations { breaks, is_kept }
 
 spec fn is_at_most(answers: Answers, a: Size, b: Size) -> Bool {
   answers.compare(a, b) is :less | :tied

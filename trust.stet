@@ -14,6 +14,7 @@
 part proofs/trust
 
 import ./answers { Answers }
+import ./breaking { breaks_sifting_law }
 import ./conflicts { are_counts }
 import ./needs { SiftingLaw }
 import ./position_lists { is_rising }
@@ -49,7 +50,7 @@ pub spec fn untrusted_are_harmless(
 ) -> Bool {
   every law in laws {
     every positions: List<Size> {
-      if tallies.breaks(answers, law, positions)
+      if breaks_sifting_law(answers, law, positions)
           and positions.all(position => kept.has(position) or is_trusted(trusted, position)) {
         are_trusted(trusted, positions)
       }

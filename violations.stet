@@ -5,6 +5,7 @@
 part proofs/violations
 
 import ./answers { Answers }
+import ./breaking { is_first_break, is_kept }
 import ./cycles
 import ./definitions { Law }
 import ./position_lists { are_different, comes_no_later }

@@ -141,7 +141,8 @@ pub proof fn no_count_means_no_conflict(answers: Answers, laws: [SiftingLaw], sa
 
   prove every law in laws {
     every positions: List<Size> {
-      if breaks(answers, law, positions) and positions.all(position => samples.has(position)) {
+      if breaks_sifting_law(answers, law, positions)
+          and positions.all(position => samples.has(position)) {
         false
       }
     }

@@ -20,7 +20,7 @@ pub proof fn no_count_means_harmless(
   prove every law in laws {
     every positions: List<Size> {
       every member in positions {
-        if tallies.breaks(answers, law, positions)
+        if breaks_sifting_law(answers, law, positions)
             and positions.all(position => kept.has(position)) {
           is_trusted(trusted, member)
         }
