@@ -51,23 +51,6 @@ pub spec fn is_earliest(
   }
 }
 
-// The calls are true, and any functions at all that gave these answers would break the law.
-pub spec fn are_evidence(
-  answers: Answers,
-  law: SiftingLaw,
-  positions: [Size],
-  calls: [Call],
-) -> Bool {
-  (every call in calls {
-    evidence.is_about(call, positions) and evidence.gives(answers, call)
-  })
-    and every other: Answers {
-      if calls.all(call => evidence.gives(other, call)) {
-        breaks_sifting_law(other, law, positions)
-      }
-    }
-}
-
 // Returns the earliest counterexample that holds the sample and otherwise only kept ones, for the
 // first law that has one.
 pub fn first_reason(answers: Answers, laws: [SiftingLaw], sample: Size, kept: [Size]) -> Reason? {
@@ -76,7 +59,7 @@ pub fn first_reason(answers: Answers, laws: [SiftingLaw], sample: Size, kept: [S
   claim if result is some(reason) {
     laws.has(reason.law)
       and is_earliest(answers, reason.law, reason.positions, sample, kept)
-      and are_evidence(answers, reason.law, reason.positions, reason.calls)
+      and evidence.are_evidence(answers, reason.law, reason.positions, reason.calls)
   }
 
   claim every law in laws {
@@ -92,7 +75,7 @@ pub fn first_reason(answers: Answers, laws: [SiftingLaw], sample: Size, kept: [S
 
   for law in laws {
     positions = counterexample(answers, law, sample, among) else continue
-    return Reason { law, positions, calls: calls_for(answers, law, positions) }
+    return Reason { law, positions, calls: evidence.calls_for(answers, law, positions) }
   }
 
   none
@@ -161,17 +144,4 @@ fn first_triple(answers: Answers, law: Law, sample: Size, among: [Size]) -> List
   }
 
   none
-}
-
-fn calls_for(answers: Answers, law: SiftingLaw, positions: [Size]) -> List<Call> {
-  claim if breaks_sifting_law(answers, law, positions) {
-    are_evidence(answers, law, positions, result)
-  }
-
-  match (law, positions) {
-    (:checked(checked), _) => evidence.calls_for(answers, checked, positions)
-    (:all_ordered, [a, b]) => [evidence.compare(answers, a, b)]
-    (:ties_equal, [a, b]) => [evidence.compare(answers, a, b), evidence.equal(answers, a, b)]
-    else => panic("the counterexample has the wrong number of samples")
-  }
 }

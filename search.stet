@@ -51,7 +51,7 @@ pub fn find_all(answers: Answers, edit blame_by_sample: [Int]) -> List<Finding> 
       continue
     }
 
-    calls = evidence.calls_for(answers, law, positions)
+    calls = evidence.calls_for(answers, :checked(law), positions)
     violation_count = blame.count_violations(answers, law, edit blame_by_sample)
     findings.push(Finding { law, positions, calls, violation_count })
   }
@@ -73,7 +73,7 @@ pub spec fn are_in_order(findings: [Finding]) -> Bool {
 
 pub spec fn have_evidence(answers: Answers, findings: [Finding]) -> Bool {
   every finding in findings {
-    evidence.are_evidence(answers, finding.law, finding.positions, finding.calls)
+    evidence.are_evidence(answers, :checked(finding.law), finding.positions, finding.calls)
   }
 }
 

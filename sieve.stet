@@ -6,6 +6,7 @@ import ./breaking { are_free, breaks, breaks_sifting_law }
 import ./choosing
 import ./conflicts
 import ./definitions { Law }
+import ./evidence
 import ./kinds { OrderKind }
 import ./needs { SiftingLaw }
 import ./position_lists { are_different, comes_no_later, is_rising, is_split }
@@ -31,7 +32,7 @@ pub spec fn has_first_reason(
   needs.is_needed(reason.law, weakest)
     and accuses(answers, reason.law, reason.positions, sample.position, kept)
     and are_peers(trusted, sample.position, reason.positions)
-    and reasons.are_evidence(answers, reason.law, reason.positions, reason.calls)
+    and evidence.are_evidence(answers, reason.law, reason.positions, reason.calls)
     and every law: SiftingLaw, positions: List<Size> {
       if needs.is_needed(law, weakest)
           and accuses(answers, law, positions, sample.position, kept)
