@@ -173,7 +173,7 @@ About the verdict:
 - `meets(kind)` is true, and `objections(kind)` is empty, exactly when no law is broken and the order is of that kind or a stronger one. Then equal samples tie and have one hash. For `:weak` or `:total`, the comparison is also what std's sorts ask for, on the samples.
 
 About the counts:
-- A `violation_count` is the number of sets of samples that break the law, as counts.stet defines it.
+- A `violation_count` is the number of sets of samples that break the law, as violation_counts.stet defines it.
 - The `suspects` are just the samples that are in violations, each with the number that it's in. Those in more come first, and those in as many are in the samples' order.
 - Listing the samples in another order changes no law's count, and no sample's.
 

@@ -1,12 +1,12 @@
-// Counts violations, and ranks the samples by how many they're in.
+// Counts the check's violations, and ranks the samples by how many they're in.
 //
 // A violation is a law and a set of samples that breaks it. The set counts once, however many of
 // its arrangements break the law, so the counts don't depend on how the samples are listed.
 part proofs/blame
 
 import ./answers { Answers }
-import ./counts { tally }
 import ./definitions { Law }
+import ./violation_counts { tally }
 import ./violations { pair_breaks, single_breaks, triple_breaks }
 
 // A sample, and the number of violations that it's in.
@@ -16,10 +16,10 @@ pub data Suspect { position: Size, violations: Int }
 pub spec fn are_suspects_of(answers: Answers, suspects: [Suspect]) -> Bool {
   (every suspect in suspects {
     suspect.position < answers.size
-      and suspect.violations == counts.blame_of(answers, suspect.position) > 0
+      and suspect.violations == violation_counts.blame_of(answers, suspect.position) > 0
   })
     and every position in 0..answers.size {
-      if counts.blame_of(answers, position) > 0 {
+      if violation_counts.blame_of(answers, position) > 0 {
         suspects.any(suspect => suspect.position == position)
       }
     }
@@ -41,7 +41,7 @@ pub spec fn are_ranked(suspects: [Suspect]) -> Bool {
 // violation of another law, which is counted.
 pub fn count_violations(answers: Answers, law: Law, edit blame: [Int]) -> Int? {
   require blame.size == answers.size
-  claim counts.is_count_of(answers, law, result)
+  claim violation_counts.is_count_of(answers, law, result)
   claim every position in 0..answers.size {
     blame[position] == (old blame)[position] + tally(answers, law, position, [], answers.size)
   }
@@ -111,7 +111,7 @@ fn count_pairs(answers: Answers, law: Law, edit blame: [Int]) -> Int {
     for b in 0..a {
       invariant has_counted(answers, law, a, b, count, old blame, blame)
 
-      proof counts.pair_arrangements(answers, law, a, b)
+      proof violation_counts.pair_arrangements(answers, law, a, b)
       if not (pair_breaks(answers, law, a, b) or pair_breaks(answers, law, b, a)) { continue }
       count += 1
       for position in [a, b] { blame[position] += 1 }
@@ -176,9 +176,9 @@ pub inline fn some_arrangement_breaks(
 ) -> Bool {
   require law.shape == :triple and a != b and a != c and b != c
   require a < answers.size and b < answers.size and c < answers.size
-  claim result == counts.is_violation(answers, law, [a, b, c])
+  claim result == violation_counts.is_violation(answers, law, [a, b, c])
 
-  proof counts.triple_arrangements(answers, law, a, b, c)
+  proof violation_counts.triple_arrangements(answers, law, a, b, c)
   triple_breaks(answers, law, a, b, c)
     or triple_breaks(answers, law, a, c, b)
     or triple_breaks(answers, law, b, a, c)

@@ -1,10 +1,10 @@
 // Chooses the samples to set aside, one at a time, until there are no conflicts.
 import ./answers { Answers }
 import ./breaking { are_free }
+import ./conflict_counts { total }
 import ./conflicts { are_counts, recount }
 import ./needs { SiftingLaw }
 import ./position_lists { is_split }
-import ./tallies { total }
 import ./trust { is_trusted, trusted_are_last, untrusted_are_harmless, untrusted_have_no_count }
 
 // Returns the samples that are left, in their own order, and those that were set aside, in turn.
@@ -46,14 +46,14 @@ pub fn set_aside_in_turn(
       total(answers, laws, position, [], before)
         == total(answers, laws, position, [], kept) + total(answers, laws, position, [sample], kept)
     } by {
-      tallies.total_without(answers, laws, position, before, at)
+      conflict_counts.total_without(answers, laws, position, before, at)
     }
 
     recount(answers, laws, sample, kept, -1, edit conflicts_by_sample)
     aside.push(sample)
   }
 
-  proof tallies.no_count_means_no_conflict(answers, laws, kept)
+  proof conflict_counts.no_count_means_no_conflict(answers, laws, kept)
   (kept, aside)
 }
 

@@ -1,14 +1,14 @@
-// Counts the conflicts that each sample is in, as samples come and go.
+// Counts the conflicts that each sample is in, as sifting sets samples aside.
 //
 // A conflict is a law and a set of different samples that breaks it, however they're arranged.
 
 import ./answers { Answers }
 import ./blame
 import ./breaking { breaks_sifting_law }
+import ./conflict_counts { tally_among, total }
 import ./definitions { Law }
 import ./needs { SiftingLaw }
 import ./position_lists { is_rising }
-import ./tallies { tally_among, total }
 import ./violations
 
 // Returns the laws that there may be conflicts with. Counting under a law about three values takes
@@ -114,7 +114,11 @@ fn recount_pairs(
   for done, b in others {
     invariant has_recounted(answers, law, [a], others[..done], change, old by_sample, by_sample)
 
-    if not (pair_breaks(answers, law, a, b) or pair_breaks(answers, law, b, a)) { continue }
+    if not (pair_breaks_sifting_law(answers, law, a, b)
+        or pair_breaks_sifting_law(answers, law, b, a)) {
+      continue
+    }
+
     for position in [a, b] { by_sample[position] += change }
   }
 }
@@ -172,7 +176,7 @@ spec fn has_recounted(
   }
 }
 
-pub fn pair_breaks(answers: Answers, law: SiftingLaw, a: Size, b: Size) -> Bool {
+pub fn pair_breaks_sifting_law(answers: Answers, law: SiftingLaw, a: Size, b: Size) -> Bool {
   claim if law.shape() == :pair and a < answers.size and b < answers.size {
     result == breaks_sifting_law(answers, law, [a, b])
   }

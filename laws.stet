@@ -57,7 +57,7 @@ pub fn check<T>(
   claim identical(result.samples, old samples)
   claim search.are_findings_of(given, result.findings)
   claim every finding in result.findings { are_different(finding.positions) }
-  claim search.are_in_order(result.findings)
+  claim search.are_in_law_order(result.findings)
   claim search.have_evidence(given, result.findings)
   claim search.are_counted(given, result.findings)
   claim blame.are_suspects_of(given, result.suspects) and blame.are_ranked(result.suspects)

@@ -74,14 +74,14 @@ pub fn first_reason(answers: Answers, laws: [SiftingLaw], sample: Size, kept: [S
   }
 
   for law in laws {
-    positions = counterexample(answers, law, sample, among) else continue
+    positions = first_accusation(answers, law, sample, among) else continue
     return Reason { law, positions, calls: evidence.calls_for(answers, law, positions) }
   }
 
   none
 }
 
-fn counterexample(answers: Answers, law: SiftingLaw, sample: Size, among: [Size]) -> List<Size>? {
+fn first_accusation(answers: Answers, law: SiftingLaw, sample: Size, among: [Size]) -> List<Size>? {
   proved require law != :checked(:no_cycles)
   proved require is_rising(answers.size, among) and among.has(sample)
   claim is_earliest(answers, law, result, sample, among)
@@ -90,12 +90,18 @@ fn counterexample(answers: Answers, law: SiftingLaw, sample: Size, among: [Size]
     :checked(checked) if checked.shape == :single => {
       if violations.single_breaks(answers, checked, sample) { [sample] } else { none }
     }
-    :checked(checked) if checked.shape == :triple => first_triple(answers, checked, sample, among)
-    else => first_pair(answers, law, sample, among)
+    :checked(checked) if checked.shape == :triple =>
+      first_accusing_triple(answers, checked, sample, among)
+    else => first_accusing_pair(answers, law, sample, among)
   }
 }
 
-fn first_pair(answers: Answers, law: SiftingLaw, sample: Size, among: [Size]) -> List<Size>? {
+fn first_accusing_pair(
+  answers: Answers,
+  law: SiftingLaw,
+  sample: Size,
+  among: [Size],
+) -> List<Size>? {
   proved require law.shape() == :pair
   proved require is_rising(answers.size, among) and among.has(sample)
   claim is_earliest(answers, law, result, sample, among)
@@ -106,8 +112,9 @@ fn first_pair(answers: Answers, law: SiftingLaw, sample: Size, among: [Size]) ->
     }
 
     if a != sample {
-      if conflicts.pair_breaks(answers, law, a, sample) { return [a, sample] }
-    } else if among.first_where(b => conflicts.pair_breaks(answers, law, a, b)) is some(b) {
+      if conflicts.pair_breaks_sifting_law(answers, law, a, sample) { return [a, sample] }
+    } else if among.first_where(b => conflicts.pair_breaks_sifting_law(answers, law, a, b))
+        is some(b) {
       return [a, b]
     }
   }
@@ -115,7 +122,7 @@ fn first_pair(answers: Answers, law: SiftingLaw, sample: Size, among: [Size]) ->
   none
 }
 
-fn first_triple(answers: Answers, law: Law, sample: Size, among: [Size]) -> List<Size>? {
+fn first_accusing_triple(answers: Answers, law: Law, sample: Size, among: [Size]) -> List<Size>? {
   proved require law.shape == :triple
   proved require is_rising(answers.size, among) and among.has(sample)
   claim is_earliest(answers, :checked(law), result, sample, among)

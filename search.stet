@@ -2,10 +2,10 @@
 import ./answers { Answers }
 import ./blame
 import ./breaking { is_first_break, is_kept }
-import ./counts
 import ./definitions { Law }
 import ./evidence { Call }
 import ./textbook
+import ./violation_counts
 import ./violations
 
 // A broken law, and a counterexample to it.
@@ -23,29 +23,30 @@ pub data Finding {
 pub fn find_all(answers: Answers, edit blame_by_sample: [Int]) -> List<Finding> {
   require blame_by_sample.size == answers.size
   claim are_findings_of(answers, result)
-  claim are_in_order(result)
+  claim are_in_law_order(result)
   claim have_evidence(answers, result)
   claim are_counted(answers, result)
   claim every position in 0..answers.size {
     blame_by_sample[position]
-      == (old blame_by_sample)[position] + counts.blame_of(answers, position)
+      == (old blame_by_sample)[position] + violation_counts.blame_of(answers, position)
   }
 
   var findings = List<Finding>()
   for done, law in Law.all {
     invariant every i in 0..done { is_covered(answers, findings, Law.all[i]) }
-    invariant are_in_order(findings) and every finding in findings { Int(finding.law) < done }
+    invariant are_in_law_order(findings) and every finding in findings { Int(finding.law) < done }
     invariant every position in 0..answers.size {
       blame_by_sample[position]
-        == (old blame_by_sample)[position]
-          + Law.all[..done].sum(each => counts.tally(answers, each, position, [], answers.size))
+        == (old blame_by_sample)[position] + Law.all[..done].sum(
+          each => violation_counts.tally(answers, each, position, [], answers.size)
+        )
     }
 
     positions = violations.counterexample(answers, law) else {
       prove every position in 0..answers.size {
-        counts.tally(answers, law, position, [], answers.size) == 0
+        violation_counts.tally(answers, law, position, [], answers.size) == 0
       } by {
-        counts.kept_law_counts_nothing(answers, law, position, [], answers.size)
+        violation_counts.kept_law_counts_nothing(answers, law, position, [], answers.size)
       }
 
       continue
@@ -67,7 +68,7 @@ pub spec fn are_findings_of(answers: Answers, findings: [Finding]) -> Bool {
 }
 
 // No law is reported twice, and they're in the order of `Law.all`.
-pub spec fn are_in_order(findings: [Finding]) -> Bool {
+pub spec fn are_in_law_order(findings: [Finding]) -> Bool {
   every i in 1..findings.size { Int(findings[i - 1].law) < Int(findings[i].law) }
 }
 
@@ -79,7 +80,7 @@ pub spec fn have_evidence(answers: Answers, findings: [Finding]) -> Bool {
 
 pub spec fn are_counted(answers: Answers, findings: [Finding]) -> Bool {
   every finding in findings {
-    counts.is_count_of(answers, finding.law, finding.violation_count)
+    violation_counts.is_count_of(answers, finding.law, finding.violation_count)
   }
 }
 

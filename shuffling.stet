@@ -1,9 +1,9 @@
 // Proves that the counts don't depend on the order in which the samples are listed.
 import ./answers { Answers }
-import ./counts { includes, is_violation, tally }
+import ./conflict_counts { any_sample_can_go_first, are_same_set, tally_among }
 import ./definitions { Law }
 import ./needs { SiftingLaw }
-import ./tallies { any_sample_can_go_first, are_same_set, tally_among }
+import ./violation_counts { includes, is_violation, tally }
 
 // The list has each position once, in any order.
 pub spec fn are_all_positions(sources: [Int], size: Int) -> Bool {
@@ -34,7 +34,8 @@ pub proof fn counts_stay(answers: Answers, shuffled: Answers, sources: [Int], la
 
 pub proof fn blame_stays(answers: Answers, shuffled: Answers, sources: [Int], position: Size) {
   require is_shuffle(answers, shuffled, sources), position < answers.size
-  claim counts.blame_of(shuffled, position) == counts.blame_of(answers, sources[position])
+  claim violation_counts.blame_of(shuffled, position)
+    == violation_counts.blame_of(answers, sources[position])
 
   prove every law in Law.all {
     tally(shuffled, law, position, [], shuffled.size)
@@ -129,16 +130,16 @@ proof fn violation_stays(
   require is_shuffle(answers, shuffled, sources), are_moved(sources, chosen, moved)
   claim is_violation(shuffled, law, chosen) == is_violation(answers, law, moved)
 
-  counts.only_one_size_counts(answers, law, moved)
+  violation_counts.only_one_size_counts(answers, law, moved)
   if law.shape == :single and chosen is [a] {
     prove chosen == [a] and moved == [sources[a]]
-    counts.single_arrangements(shuffled, law, a)
+    violation_counts.single_arrangements(shuffled, law, a)
   } else if law.shape == :pair and chosen is [a, b] {
     prove chosen == [a, b] and moved == [sources[a], sources[b]]
-    counts.pair_arrangements(shuffled, law, a, b)
+    violation_counts.pair_arrangements(shuffled, law, a, b)
   } else if law.shape == :triple and chosen is [a, b, c] {
-    counts.triple_arrangements(shuffled, law, a, b, c)
-    counts.triple_arrangements(answers, law, sources[a], sources[b], sources[c])
+    violation_counts.triple_arrangements(shuffled, law, a, b, c)
+    violation_counts.triple_arrangements(answers, law, sources[a], sources[b], sources[c])
   }
 }
 

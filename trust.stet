@@ -15,11 +15,11 @@ part proofs/trust
 
 import ./answers { Answers }
 import ./breaking { breaks_sifting_law }
+import ./conflict_counts
 import ./conflicts { are_counts }
 import ./needs { SiftingLaw }
 import ./position_lists { is_rising }
 import ./reasons { accuses }
-import ./tallies
 
 pub spec fn is_trusted(trusted: [Bool], sample: Size) -> Bool {
   sample < trusted.size and trusted[sample]

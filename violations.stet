@@ -1,4 +1,4 @@
-// Finds the samples that break a law.
+// Finds the samples that break one of the check's laws.
 //
 // A counterexample never names a sample twice. Whenever one could, a law about fewer values is
 // broken too, and that says the same thing more simply.

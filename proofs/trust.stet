@@ -27,6 +27,6 @@ pub proof fn no_count_means_harmless(
       }
     }
   } by {
-    tallies.conflict_is_counted(answers, law, member, [], positions, kept)
+    conflict_counts.conflict_is_counted(answers, law, member, [], positions, kept)
   }
 }

@@ -1,6 +1,6 @@
 // What the counts in a report mean. The counting in blame.stet is proved against this, so keep the
 // two apart.
-part proofs/counts
+part proofs/violation_counts
 
 import ./answers { Answers }
 import ./breaking { breaks, is_kept }

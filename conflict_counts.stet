@@ -1,17 +1,17 @@
 // What a conflict is, and how many a sample is in. Sifting is proved against this, so keep the two
 // apart.
-part proofs/tallies
+part proofs/conflict_counts
 
 import ./answers { Answers }
 import ./breaking { are_free, breaks_sifting_law }
-import ./counts { includes }
 import ./needs { SiftingLaw }
+import ./violation_counts { includes }
 
 // A conflict is a set of samples that breaks a law, however they're arranged.
 pub spec fn is_conflict(answers: Answers, law: SiftingLaw, set: [Int]) -> Bool {
   opaque
   match law {
-    :checked(checked) => counts.is_violation(answers, checked, set)
+    :checked(checked) => violation_counts.is_violation(answers, checked, set)
     :all_ordered | :ties_equal => set is [a, b]
       and 0 <= a < answers.size
       and 0 <= b < answers.size
@@ -20,7 +20,7 @@ pub spec fn is_conflict(answers: Answers, law: SiftingLaw, set: [Int]) -> Bool {
 }
 
 // Counts the conflicts that are made of the chosen samples and any of the rest. This is
-// `counts.tally`, for any samples in any order.
+// `violation_counts.tally`, for any samples in any order.
 pub spec fn tally_among(
   answers: Answers,
   law: SiftingLaw,

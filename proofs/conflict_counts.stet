@@ -1,5 +1,5 @@
 // How `tally_among` adds up as samples come and go.
-part of tallies
+part of conflict_counts
 
 pub spec fn are_same_set(a: [Int], b: [Int]) -> Bool {
   a.size == b.size and (every x in a { b.has(x) }) and every x in b { a.has(x) }
@@ -53,25 +53,25 @@ proof fn chosen_is_a_set(
     chosen_is_a_set(answers, law, member, chosen + [last], other + [last], rest[..rest.size - 1])
   } else {
     if law is :checked(checked) {
-      prove counts.is_violation(answers, checked, chosen)
-        == counts.is_violation(answers, checked, other)
+      prove violation_counts.is_violation(answers, checked, chosen)
+        == violation_counts.is_violation(answers, checked, other)
     }
   }
 }
 
 // How many samples a conflict has.
-spec fn size_of(law: SiftingLaw) -> Int {
-  if law is :checked(checked) { counts.size_of(checked) } else { 2 }
+spec fn conflict_size(law: SiftingLaw) -> Int {
+  if law is :checked(checked) { violation_counts.size_of(checked) } else { 2 }
 }
 
-pub proof fn only_one_size_counts(answers: Answers, law: SiftingLaw, set: [Int]) {
+pub proof fn conflicts_have_one_size(answers: Answers, law: SiftingLaw, set: [Int]) {
   about is_conflict(answers, law, set)
-  claim if is_conflict(answers, law, set) { set.size == size_of(law) }
+  claim if is_conflict(answers, law, set) { set.size == conflict_size(law) }
 
-  if law is :checked(checked) { counts.only_one_size_counts(answers, checked, set) }
+  if law is :checked(checked) { violation_counts.only_one_size_counts(answers, checked, set) }
 }
 
-pub proof fn full_set_counts_once(
+pub proof fn full_conflict_counts_once(
   answers: Answers,
   law: SiftingLaw,
   member: Int?,
@@ -82,14 +82,14 @@ pub proof fn full_set_counts_once(
 
   decreases rest.size
 
-  claim if set.size >= size_of(law) {
+  claim if set.size >= conflict_size(law) {
     tally_among(answers, law, member, set, rest)
       == Int(is_conflict(answers, law, set) and includes(set, member))
   }
 
   if rest.last() is some(last) {
-    full_set_counts_once(answers, law, member, set, rest[..rest.size - 1])
-    full_set_counts_once(answers, law, member, set + [last], rest[..rest.size - 1])
+    full_conflict_counts_once(answers, law, member, set, rest[..rest.size - 1])
+    full_conflict_counts_once(answers, law, member, set + [last], rest[..rest.size - 1])
   }
 }
 

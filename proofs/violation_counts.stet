@@ -1,5 +1,5 @@
 // How `tally` adds up, in the steps that the counting takes.
-part of counts
+part of violation_counts
 
 // How many samples a violation of the law has.
 pub spec fn size_of(law: Law) -> Int {
