@@ -1,6 +1,7 @@
 import ./kinds { OrderKind }
 import ./needs
 import ./ordering { Ordering }
+import ./tests/comparators { unless_adjacent }
 
 fn table_of(samples: [Int], compare: pure fn(Int, Int) -> Ordering) -> Answers {
   Answers.tabulate(samples, (a, b) => a == b, compare, _ => 0)
@@ -9,10 +10,6 @@ fn table_of(samples: [Int], compare: pure fn(Int, Int) -> Ordering) -> Answers {
 fn removed(answers: Answers, weakest: OrderKind, trusting: [Size] = []) -> List<Size> {
   trusted = List.filled_by(answers.size, sample => trusting.has(sample))
   set_aside_in_turn(answers, conflicts.laws_at_stake(answers, needs.laws_for(weakest)), trusted).1
-}
-
-fn unless_adjacent(a: Int, b: Int) -> Ordering {
-  if (a - b).abs() == 1 { :unordered } else { Ordering.of(a, b) }
 }
 
 test "the sample in the most conflicts that are left goes next, and the last of several" {

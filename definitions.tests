@@ -1,3 +1,5 @@
+import ./tests/comparators { in_a_ring }
+
 fn is_broken_by_equality(law: Law, values: [Int], equal: pure fn(Int, Int) -> Bool) -> Bool {
   law.is_broken_by(values, equal, Ordering.of, u64.wrap)
 }
@@ -6,10 +8,7 @@ fn is_broken_by_order(law: Law, values: [Int], compare: pure fn(Int, Int) -> Ord
   law.is_broken_by(values, (a, b) => a == b, compare, u64.wrap)
 }
 
-fn is_near(a: Int, b: Int) -> Bool { (a - b).abs() <= 1 }
-
-// Each of 0, 1 and 2 is less than the next, and 2 is less than 0.
-fn in_a_ring(a: Int, b: Int) -> Ordering { Ordering.of_before((a + 1) % 3 == b, (b + 1) % 3 == a) }
+fn differ_by_at_most_one(a: Int, b: Int) -> Bool { (a - b).abs() <= 1 }
 
 test "the integers break no law" (law: Law, values: List<i8>) {
   expect not law.is_broken_by(values, (a, b) => a == b, Ordering.of, n => u64.wrap(n))
@@ -18,9 +17,9 @@ test "the integers break no law" (law: Law, values: List<i8>) {
 test "each law of equality can be broken" {
   expect is_broken_by_equality(:equal_reflexive, [1], (a, b) => a < b)
   expect is_broken_by_equality(:equal_symmetric, [1, 2], (a, b) => a <= b)
-  expect is_broken_by_equality(:equal_transitive, [1, 2, 3], is_near)
-  expect is_broken_by_equality(:equal_hashes, [1, 2], is_near)
-  expect is_broken_by_equality(:equal_ties, [1, 2], is_near)
+  expect is_broken_by_equality(:equal_transitive, [1, 2, 3], differ_by_at_most_one)
+  expect is_broken_by_equality(:equal_hashes, [1, 2], differ_by_at_most_one)
+  expect is_broken_by_equality(:equal_ties, [1, 2], differ_by_at_most_one)
 }
 
 test "each law of ordering can be broken" {

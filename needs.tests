@@ -1,4 +1,4 @@
-fn by_size(a: Int, b: Int) -> Ordering { Ordering.of(a.abs(), b.abs()) }
+import ./tests/comparators { by_size }
 
 fn is_broken(law: SiftingLaw, values: [Int], compare: pure fn(Int, Int) -> Ordering) -> Bool {
   law.is_broken_by(values, (a, b) => a == b, compare, _ => 0)

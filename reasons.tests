@@ -1,15 +1,12 @@
 import ./needs
 import ./ordering { Ordering }
+import ./tests/comparators { in_a_ring }
 
 // The samples are the numbers from 0 to 5, and the order has to be total.
 fn reason_for(sample: Size, among: [Size], compare: pure fn(Int, Int) -> Ordering) -> Reason? {
   answers = Answers.tabulate([0, 1, 2, 3, 4, 5], (a, b) => a == b, compare, _ => 0)
   kept = among.filter(other => other != sample)
   first_reason(answers, needs.laws_for(:total), sample, kept)
-}
-
-fn in_a_ring(a: Int, b: Int) -> Ordering {
-  Ordering.of_before((a + 1) % 3 == b % 3, (b + 1) % 3 == a % 3)
 }
 
 test "a sample has no reason if the only conflicts are without it, or with samples that are gone" {

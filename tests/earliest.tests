@@ -1,5 +1,6 @@
 // Which cycle is shown, when several are equally short.
 import laws { Ordering, Report }
+import ./comparators { compare_names }
 
 fn expect_cycle<T: Copy + Equal>(report: Report<T>, positions: List<Size>, values: List<T>) {
   cycle = report.finding(:no_cycles) else panic("the cycle was missed")
@@ -18,14 +19,9 @@ test "a comparator that overflows is shown the same three values for both laws" 
   expect report.finding(:less_transitive)?.positions == [0, 1, 3]
 }
 
-fn as_numbers_or_text(a: Str, b: Str) -> Ordering {
-  if a.to_int() is some(x) and b.to_int() is some(y) { return Ordering.of(x, y) }
-  Ordering.of(a, b)
-}
-
 test "the second position counts before the last" {
   names: List<Text> = ["8", "21", "1a", "3c", "11"]
-  report = laws.check(names, (a, b) => a == b, as_numbers_or_text, _ => 0)
+  report = laws.check(names, (a, b) => a == b, compare_names, _ => 0)
   expect_cycle(report, [0, 1, 3], ["8", "21", "3c"])
 }
 

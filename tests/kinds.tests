@@ -1,11 +1,6 @@
-import laws { Ordering, Report }
-
-fn check_comparator(
-  take samples: List<Int>,
-  compare: pure fn(Int, Int) -> Ordering,
-) -> Report<Int> {
-  laws.check(samples, (a, b) => a == b, compare, u64.wrap)
-}
+import laws { Ordering }
+import ./comparators { by_size }
+import ./helpers { check_comparator }
 
 fn by_divisibility(a: Int, b: Int) -> Ordering {
   if a.abs() == b.abs() { return :tied }
@@ -18,7 +13,7 @@ test "the integers are in a total order, however few there are" (samples: List<I
 }
 
 test "an order by a key that values share is weak" {
-  report = check_comparator([5, -3, 4, 3], (a, b) => Ordering.of(a.abs(), b.abs()))
+  report = check_comparator([5, -3, 4, 3], by_size)
   expect report.order == :weak and report.limiting_pair == (1, 3) and report.findings == []
 }
 

@@ -1,11 +1,10 @@
 import laws { OrderKind, Ordering }
+import ./comparators { by_size }
 
 fn kinds_met(compare: pure fn(Int, Int) -> Ordering, hash: pure fn(Int) -> u64) -> List<OrderKind> {
   report = laws.check([1, 2, -2], (a, b) => a.abs() == b.abs(), compare, hash)
   OrderKind.all.filter(kind => report.meets(kind))
 }
-
-fn by_size(a: Int, b: Int) -> Ordering { Ordering.of(a.abs(), b.abs()) }
 
 test "an order meets its own kind and the weaker ones" {
   expect kinds_met(by_size, _ => 0) == [:total, :weak, :partial, :broken]

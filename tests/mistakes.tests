@@ -1,20 +1,13 @@
 // Mistakes that people make in real comparators, checked as a user of the package would.
 import laws { Law, Ordering, Report }
+import ./comparators { compare_weights, weigh_the_same }
+import ./helpers { check_comparator }
 
 fn broken_laws<T>(report: Report<T>) -> List<Law> { report.findings.map(finding => finding.law) }
 
 fn counterexample<T: Copy>(report: Report<T>, law: Law) -> List<T>? {
   report.values(try report.finding(law))
 }
-
-fn check_comparator(
-  take samples: List<Int>,
-  compare: pure fn(Int, Int) -> Ordering,
-) -> Report<Int> {
-  laws.check(samples, (a, b) => a == b, compare, u64.wrap)
-}
-
-fn is_near(a: Int, b: Int) -> Bool { (a - b).abs() < 5 }
 
 test "the integers keep every law" {
   expect check_comparator([3, -1, 3, Int.min_value(), Int.max_value()], Ordering.of).findings == []
@@ -39,12 +32,7 @@ test "equality tests only for a prefix" {
 }
 
 test "values within a tolerance count as the same" {
-  report = laws.check(
-    [50, 100, 104, 108],
-    is_near,
-    (a, b) => if is_near(a, b) { :tied } else { Ordering.of(a, b) },
-    _ => 0,
-  )
+  report = laws.check([50, 100, 104, 108], weigh_the_same, compare_weights, _ => 0)
 
   expect broken_laws(report) == [:equal_transitive, :ties_alike]
   expect counterexample(report, :equal_transitive) == [100, 104, 108]

@@ -1,6 +1,7 @@
 // Compares reports with a slow model, on functions whose every answer is chosen by the test.
 import laws { Call, Finding, Law, OrderKind, Ordering, Report }
 import random
+import ./helpers { numbers_in }
 
 // The values are the numbers from 0, and the functions look their answers up.
 pub data World { equal: List<List<Bool>>, compare: List<List<Ordering>>, hash: List<u64> }
@@ -113,10 +114,6 @@ fn is_enough(finding: Finding) -> Bool {
     (a, b) => compare.get((a, b)) else panic("a call of compare is missing"),
     a => hash.get(a) else panic("a call of hash is missing"),
   )
-}
-
-pub fn numbers_in(line: Str) -> List<Int> {
-  line.split_in(ascii_set(" #,:")).filter_map(word => word.to_int())
 }
 
 // The text gives the report's own counts, positions and reason. Its samples have to be their own

@@ -1,5 +1,6 @@
 // How a report writes a value, so that its reader can tell which sample is meant.
 import laws { Ordering }
+import ./comparators { compare_weights }
 
 fn text_when_trimmed(take samples: List<Text>) -> Text {
   report = laws.check(
@@ -54,12 +55,7 @@ test "a line feed is escaped" {
 }
 
 test "only the samples that the caller shows alike get their positions" {
-  report = laws.check(
-    [100, 104, 108],
-    (a, b) => a == b,
-    (a, b) => if (a - b).abs() < 5 { :tied } else { Ordering.of(a, b) },
-    u64.wrap,
-  )
+  report = laws.check([100, 104, 108], (a, b) => a == b, compare_weights, u64.wrap)
 
   expect report.describe(n => "{n / 5}").lines()[4..7] == [
     "    compare(#0 20, #1 20) is tied",

@@ -1,14 +1,15 @@
 import laws { Law, Ordering }
-import ./sifting { compare_weights }
+import ./comparators { Ticket, by_size, compare_weights }
+import ./helpers { check_comparator }
 
 fn text_for(take samples: List<Int>, compare: pure fn(Int, Int) -> Ordering) -> Text {
-  "{laws.check(samples, (a, b) => a == b, compare, u64.wrap)}"
+  "{check_comparator(samples, compare)}"
 }
 
 test "a clean report is one line, which says why an order isn't total" {
   expect text_for([], Ordering.of)
     == "Checked 0 samples and found 0 broken laws. The order is total."
-  expect text_for([3, -3], (a, b) => Ordering.of(a.abs(), b.abs()))
+  expect text_for([3, -3], by_size)
     == "Checked 2 samples and found 0 broken laws. The order is weak, since #0 3 and #1 -3 tie without being equal."
   expect text_for([3, 4], (a, b) => if a == b { :tied } else { :unordered })
     == "Checked 2 samples and found 0 broken laws. The order is partial, since #0 3 and #1 4 are unordered."
@@ -63,9 +64,6 @@ test "a cycle is shown step by step" {
       #2 100 is in 1
     """
 }
-
-// It has no text of its own.
-type Ticket { number: Int }
 
 test "the caller can show the values, and only the first few suspects are listed" {
   tickets = List.filled_by(7, i => Ticket { number: 10 + i })

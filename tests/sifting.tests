@@ -1,23 +1,7 @@
 // Sifts samples as a user of the package would.
-import laws { OrderKind, Ordering, Sifting, SiftingLaw }
-
-pub fn sift_numbers(
-  take samples: List<Int>,
-  compare: pure fn(Int, Int) -> Ordering,
-  weakest: OrderKind,
-) -> Sifting<Int> {
-  laws.sift(samples, (a, b) => a == b, compare, _ => 0, weakest)
-}
-
-// For each sample that stays aside: its position, and its reason's law and positions.
-pub fn reasons_in<T>(sifting: Sifting<T>) -> List<(Size, SiftingLaw, List<Size>)> {
-  sifting.set_aside.map(sample => (sample.position, sample.reason.law, sample.reason.positions))
-}
-
-pub fn compare_names(a: Str, b: Str) -> Ordering {
-  if a.to_int() is some(x) and b.to_int() is some(y) { return Ordering.of(x, y) }
-  Ordering.of(a, b)
-}
+import laws { OrderKind, Ordering }
+import ./comparators { compare_names, compare_weights, unless_adjacent }
+import ./helpers { reasons_in, sift_numbers }
 
 test "two odd names are set aside from sixty numbers" {
   names: List<Text> = List.filled_by(60, i => "{7 * i}") + ["1a", "3b"]
@@ -41,10 +25,6 @@ test "a NaN and one of the zeros are set aside" {
     == [(2, :checked(:equal_reflexive), [2]), (5, :checked(:equal_hashes), [4, 5])]
 }
 
-pub fn compare_weights(a: Int, b: Int) -> Ordering {
-  if (a - b).abs() < 5 { :tied } else { Ordering.of(a, b) }
-}
-
 test "the kind that's needed decides which weight is set aside" {
   weak = sift_numbers([50, 100, 104, 108], compare_weights, :weak)
   expect weak.kept_values() == [50, 100, 104] and weak.order == :weak
@@ -53,10 +33,6 @@ test "the kind that's needed decides which weight is set aside" {
   total = sift_numbers([50, 100, 104, 108], compare_weights, :total)
   expect total.kept_values() == [50, 100, 108] and total.order == :total
   expect reasons_in(total) == [(2, :checked(:ties_alike), [1, 2, 3])]
-}
-
-pub fn unless_adjacent(a: Int, b: Int) -> Ordering {
-  if (a - b).abs() == 1 { :unordered } else { Ordering.of(a, b) }
 }
 
 test "a sample is put back once those that it conflicts with are aside" {

@@ -2,26 +2,17 @@
 // word.
 import laws { Law, OrderKind, Ordering, SetAside, Sifting, SiftingLaw }
 import random
-import ./model { World, nearly_lawful, numbers_in }
+import ./model { World, nearly_lawful }
+import ./helpers { numbers_in, sift_numbers }
 
-fn sift(world: World, weakest: OrderKind) -> Sifting<Int> {
-  laws.sift(
-    world.values(),
-    (a, b) => world.equal[a][b],
-    (a, b) => world.compare[a][b],
-    a => world.hash[a],
+fn World.sift(self, weakest: OrderKind, trusted: [Int]? = none) -> Sifting<Int> {
+  sift_numbers(
+    @values(),
+    (a, b) => @compare[a][b],
     weakest,
-  )
-}
-
-fn sift_trusting(world: World, weakest: OrderKind, trusted: [Int]) -> Sifting<Int> {
-  laws.sift(
-    world.values(),
-    (a, b) => world.equal[a][b],
-    (a, b) => world.compare[a][b],
-    a => world.hash[a],
-    weakest,
-    a => trusted.has(a),
+    trusted,
+    equal: (a, b) => @equal[a][b],
+    hash: a => @hash[a],
   )
 }
 
@@ -111,7 +102,7 @@ fn expect_faithful_text(sifting: Sifting<Int>, trusted: [Int]) {
 }
 
 fn expect_model(world: World, weakest: OrderKind) {
-  expect_modeled(sift(world, weakest), world, weakest, [])
+  expect_modeled(world.sift(weakest), world, weakest, [])
 }
 
 fn expect_modeled(sifting: Sifting<Int>, world: World, weakest: OrderKind, trusted: [Int]) {
@@ -226,7 +217,7 @@ test "sifting with some samples trusted matches the model" {
   for seed in 0..100 {
     for world in worlds_from(u64(seed)) {
       trusted = world.values().filter(_ => rng.below(100) < percent_trusted)
-      expect_modeled(sift_trusting(world, weakest, trusted), world, weakest, trusted)
+      expect_modeled(world.sift(weakest, trusted), world, weakest, trusted)
     }
   }
 }
@@ -235,9 +226,9 @@ test "trusting no sample is the same as saying nothing, and trusting all only te
   weakest = each(OrderKind.all)
   for seed in 0..300 {
     for world in worlds_from(u64(seed)) {
-      plain = sift(world, weakest)
-      expect sift_trusting(world, weakest, []) == plain
-      trusting = sift_trusting(world, weakest, world.values())
+      plain = world.sift(weakest)
+      expect world.sift(weakest, []) == plain
+      trusting = world.sift(weakest, world.values())
       expect trusting.samples == plain.samples and trusting.order == plain.order
       expect trusting.kept == plain.kept and trusting.set_aside == plain.set_aside
       expect trusting.trusted_aside == plain.set_aside.map(sample => sample.position)

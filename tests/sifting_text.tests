@@ -1,5 +1,6 @@
 import laws { OrderKind, Ordering }
-import ./sifting { compare_names, compare_weights, sift_numbers, unless_adjacent }
+import ./comparators { Ticket, compare_names, compare_weights, unless_adjacent }
+import ./helpers { sift_numbers }
 
 test "the text lists the samples that are aside, and gives the first one's reason" {
   names: List<Text> = List.filled_by(60, i => "{7 * i}") + ["1a", "3b"]
@@ -94,9 +95,6 @@ test "the first line counts no samples, and one" {
   expect "{sift_numbers([1], (_, _) => :less, weakest)}".lines()[0]
     == "Set aside 1 of 1 sample. The order of the rest is total."
 }
-
-// It has no text of its own.
-type Ticket { number: Int }
 
 fn text_for_tickets(count: Size) -> Text {
   tickets = List.filled_by(count, i => Ticket { number: 10 + i })

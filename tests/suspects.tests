@@ -1,4 +1,5 @@
 import laws { Ordering, Report, Suspect }
+import ./comparators { in_a_ring }
 
 fn ranking<T>(report: Report<T>) -> List<(Int, Int)> {
   report.suspects.map(Suspect { position, violations } => (position, violations))
@@ -28,12 +29,7 @@ test "a pair counts once for each law, and bystanders aren't listed" {
 }
 
 test "rock, paper and scissors are one violation" {
-  report = laws.check(
-    [0, 1, 2],
-    (a, b) => a == b,
-    (a, b) => Ordering.of_before((a + 1) % 3 == b, (b + 1) % 3 == a),
-    u64.wrap,
-  )
+  report = laws.check([0, 1, 2], (a, b) => a == b, in_a_ring, u64.wrap)
 
   expect report.findings.map(finding => (finding.law, finding.violation_count))
     == [(:less_transitive, 1), (:no_cycles, none)]

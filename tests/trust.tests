@@ -1,15 +1,7 @@
 // Sifts samples, some of which are trusted, as a user of the package would.
 import laws { OrderKind, Ordering, Sifting }
-import ./sifting { compare_weights, reasons_in, unless_adjacent }
-
-fn sift_trusting(
-  take samples: List<Int>,
-  compare: pure fn(Int, Int) -> Ordering,
-  weakest: OrderKind,
-  trusted: [Int],
-) -> Sifting<Int> {
-  laws.sift(samples, (a, b) => a == b, compare, _ => 0, weakest, value => trusted.has(value))
-}
+import ./comparators { compare_weights, unless_adjacent, weigh_the_same }
+import ./helpers { reasons_in, sift_numbers }
 
 // Looks only at the parts that both versions have.
 fn compare_versions(a: Str, b: Str) -> Ordering {
@@ -65,7 +57,7 @@ test "trust decides which weight is set aside" {
   (trusted, aside, order) =
     each<(List<Int>, Size, OrderKind)>(([50], 3, :weak), ([108], 2, :total), ([104, 108], 1, :weak))
 
-  sifting = sift_trusting([50, 100, 104, 108], compare_weights, :weak, trusted)
+  sifting = sift_numbers([50, 100, 104, 108], compare_weights, :weak, trusted)
   expect reasons_in(sifting) == [(aside, :checked(:ties_alike), [1, 2, 3])]
   expect sifting.order == order
 }
@@ -84,7 +76,7 @@ test "README.md's weights are trusted as it shows" {
 }
 
 test "trusting a sample may mean that more are set aside" {
-  expect "{sift_trusting([50, 100, 104, 108], compare_weights, :total, [104])}" == """
+  expect "{sift_numbers([50, 100, 104, 108], compare_weights, :total, trusted: [104])}" == """
     Set aside 2 of 4 samples. The order of the rest is total.
 
     Tied values must be equal (ties_equal, 2 set aside).
@@ -97,10 +89,10 @@ test "trusting a sample may mean that more are set aside" {
 }
 
 test "an untrusted sample is put back beside the trusted ones" {
-  sifting = sift_trusting([2, 4, 1, 5, 3], unless_adjacent, :weak, [1, 5])
+  sifting = sift_numbers([2, 4, 1, 5, 3], unless_adjacent, :weak, trusted: [1, 5])
   expect sifting.kept_values() == [1, 5, 3] and sifting.order == :total
   expect reasons_in(sifting) == [(1, :all_ordered, [1, 3]), (0, :all_ordered, [0, 2])]
-  expect sift_trusting([2, 4, 1, 5, 3], unless_adjacent, :weak, []).kept_values() == [2, 4]
+  expect sift_numbers([2, 4, 1, 5, 3], unless_adjacent, :weak, trusted: []).kept_values() == [2, 4]
 }
 
 test "a trusted NaN is still set aside, and those that went for its sake are put back" {
@@ -111,37 +103,37 @@ test "a trusted NaN is still set aside, and those that went for its sake are put
 }
 
 test "if trusted samples conflict among themselves, the one in the most conflicts goes" {
-  weak = sift_trusting([50, 100, 104, 108], compare_weights, :weak, [100, 104, 108])
+  weak = sift_numbers([50, 100, 104, 108], compare_weights, :weak, trusted: [100, 104, 108])
   expect weak.kept_values() == [50, 100, 104]
 
-  total = sift_trusting([50, 100, 104, 108], compare_weights, :total, [100, 104, 108])
+  total = sift_numbers([50, 100, 104, 108], compare_weights, :total, trusted: [100, 104, 108])
   expect total.kept_values() == [50, 100, 108]
 }
 
 test "a trusted sample's reason is the first law that it breaks with trusted ones" {
   // 104 also breaks ties_alike, which comes first, with 108 and the untrusted 100.
-  sifting = sift_trusting([100, 108, 104], compare_weights, :total, [104, 108])
+  sifting = sift_numbers([100, 108, 104], compare_weights, :total, trusted: [104, 108])
   expect sifting.kept_values() == [100, 108]
   expect reasons_in(sifting) == [(2, :ties_equal, [1, 2])]
 }
 
 test "a trusted sample's reason passes over an untrusted one that was put back" {
   // 1 goes for the sake of 2, and 2 for the sake of 3. Then 1 is put back.
-  sifting = sift_trusting([1, 3, 2], unless_adjacent, :weak, [3, 2])
+  sifting = sift_numbers([1, 3, 2], unless_adjacent, :weak, trusted: [3, 2])
   expect sifting.kept_values() == [1, 3]
   expect reasons_in(sifting) == [(2, :all_ordered, [1, 2])]
 
   // 2 is set aside without 1 too.
-  expect sift_trusting([3, 2], unless_adjacent, :weak, [3, 2]).kept_values() == [3]
+  expect sift_numbers([3, 2], unless_adjacent, :weak, trusted: [3, 2]).kept_values() == [3]
 }
 
 test "an untrusted sample's reason is the earliest with any kept ones" {
-  sifting = sift_trusting([1, 3, 2], unless_adjacent, :weak, each<List<Int>>([3], []))
+  sifting = sift_numbers([1, 3, 2], unless_adjacent, :weak, trusted: each<List<Int>>([3], []))
   expect reasons_in(sifting) == [(2, :all_ordered, [0, 2])]
 }
 
 test "the text ends with the trusted sample that stays aside" {
-  expect "{sift_trusting([100, 108, 104], compare_weights, :total, [104, 108])}" == """
+  expect "{sift_numbers([100, 108, 104], compare_weights, :total, trusted: [104, 108])}" == """
     Set aside 1 of 3 samples. The order of the rest is total.
 
     Tied values must be equal (ties_equal, 1 set aside).
@@ -156,22 +148,24 @@ test "the text ends with the trusted sample that stays aside" {
 }
 
 test "the text only speaks of trust if a trusted sample stays aside" {
-  expect "{sift_trusting([1, 3, 2], unless_adjacent, :weak, [3, 2])}".ends_with(
+  expect "{sift_numbers([1, 3, 2], unless_adjacent, :weak, trusted: [3, 2])}".ends_with(
     "is unordered\n\nTrusted, but set aside:\n  #2 2"
   )
 
-  expect "{sift_trusting([1, 3, 2], unless_adjacent, :weak, each<List<Int>>([3], []))}" == """
-    Set aside 1 of 3 samples. The order of the rest is total.
+  expect "{sift_numbers([1, 3, 2], unless_adjacent, :weak, trusted: each<List<Int>>([3], []))}"
+    == """
+      Set aside 1 of 3 samples. The order of the rest is total.
 
-    No two values may be unordered (all_ordered, 1 set aside).
-      #2 2
-      At #0, #2:
-        compare(1, 2) is unordered
-    """
+      No two values may be unordered (all_ordered, 1 set aside).
+        #2 2
+        At #0, #2:
+          compare(1, 2) is unordered
+      """
 }
 
 test "a trusted sample is named even if its law's paragraph has no room for it" {
-  sifting = sift_trusting(List.filled_by(20, i => 100 + i), compare_weights, :total, [104, 108])
+  sifting =
+    sift_numbers(List.filled_by(20, i => 100 + i), compare_weights, :total, trusted: [104, 108])
   expect sifting.kept_values() == [104, 113, 118]
   expect reasons_in(sifting).has((8, :ties_equal, [4, 8]))
   expect "{sifting}" == """
@@ -205,8 +199,8 @@ test "a trusted sample is named even if its law's paragraph has no room for it" 
 
 test "only the first five trusted samples are listed" {
   numbers = List.filled_by(10, i => i)
-  untrusting = sift_trusting(numbers, (_, _) => :tied, :total, [])
-  trusting = sift_trusting(numbers, (_, _) => :tied, :total, numbers)
+  untrusting = sift_numbers(numbers, (_, _) => :tied, :total, trusted: [])
+  trusting = sift_numbers(numbers, (_, _) => :tied, :total, trusted: numbers)
   expect trusting.kept == [0] and trusting.set_aside == untrusting.set_aside
   expect "{untrusting}" == """
     Set aside 9 of 10 samples. The order of the rest is total.
@@ -245,12 +239,12 @@ test "the count of further trusted samples has commas, and their positions have 
 
 test "five trusted samples are all listed, and a sixth is counted" {
   six = List.filled_by(6, i => i)
-  expect "{sift_trusting(six, (_, _) => :tied, :total, six)}".ends_with(
+  expect "{sift_numbers(six, (_, _) => :tied, :total, trusted: six)}".ends_with(
     "\n\nTrusted, but set aside:\n  #5 5\n  #4 4\n  #3 3\n  #2 2\n  #1 1"
   )
 
   seven = List.filled_by(7, i => i)
-  expect "{sift_trusting(seven, (_, _) => :tied, :total, seven)}".ends_with(
+  expect "{sift_numbers(seven, (_, _) => :tied, :total, trusted: seven)}".ends_with(
     "\n\nTrusted, but set aside:\n  #6 6\n  #5 5\n  #4 4\n  #3 3\n  #2 2\n  and 1 more"
   )
 }
@@ -290,7 +284,7 @@ test "trusted samples are listed as they were set aside, and not by their laws" 
 test "trust also decides who goes for a law of equality, however weak the order may be" {
   sifting = laws.sift(
     [100, 104, 108],
-    (a, b) => (a - b).abs() < 5,
+    weigh_the_same,
     (_, _) => :tied,
     _ => 0,
     each(:partial, :broken),
