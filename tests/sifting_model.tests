@@ -1,29 +1,9 @@
 // Compares sifting with a slow model, which lists every conflict and goes by the rules word for
 // word.
-import laws { Law, OrderKind, Ordering, SetAside, Sifting, SiftingLaw }
+import laws { Law, OrderKind, SetAside, Sifting, SiftingLaw }
 import random
-import ./model { World, nearly_lawful }
-import ./helpers { numbers_in, sift_numbers }
-
-fn World.sift(self, weakest: OrderKind, trusted: [Int]? = none) -> Sifting<Int> {
-  sift_numbers(
-    @values(),
-    (a, b) => @compare[a][b],
-    weakest,
-    trusted,
-    equal: (a, b) => @equal[a][b],
-    hash: a => @hash[a],
-  )
-}
-
-fn replay(world: World, law: SiftingLaw, values: [Int]) -> Bool {
-  law.is_broken_by(
-    values,
-    (a, b) => world.equal[a][b],
-    (a, b) => world.compare[a][b],
-    a => world.hash[a],
-  )
-}
+import ./helpers { numbers_in }
+import ./worlds { World, crowded, nearly_lawful, tangled, worlds_of_two }
 
 fn laws_needed(weakest: OrderKind) -> List<SiftingLaw> {
   var needed = Law.all.map(law => SiftingLaw.checked(law))
@@ -37,9 +17,11 @@ data Break { law: SiftingLaw, values: List<Int> }
 // Returns every counterexample of up to three values, by law and then with the earliest first. The
 // cycles are among them, so that a reason would be one if it ever had to be.
 fn breaks_in(world: World, weakest: OrderKind) -> List<Break> {
-  candidates = world.arrangements(1) + world.arrangements(2) + world.arrangements(3)
+  candidates = world.small_arrangements()
   laws_needed(weakest).flat_map(law => {
-    candidates.filter(values => replay(world, law, values)).map(values => Break { law, values })
+    candidates
+      .filter(values => world.replay_sifting_law(law, values))
+      .map(values => Break { law, values })
   })
 }
 
@@ -76,7 +58,7 @@ fn rows_for(group: [SetAside]) -> List<List<Int>> {
 
 // The text gives the sifting's own counts, positions and reasons, and then any trusted samples that
 // are aside. Its samples have to be their own positions.
-fn expect_faithful_text(sifting: Sifting<Int>, trusted: [Int]) {
+fn expect_faithful_sifting_text(sifting: Sifting<Int>, trusted: [Int]) {
   paragraphs = "{sifting}".split_text("\n\n").map(part => part.lines())
   expect numbers_in(paragraphs[0][0]) == [sifting.set_aside.size, sifting.samples.size]
   expect paragraphs[0][0].ends_with(" is {sifting.order.name}.")
@@ -101,11 +83,9 @@ fn expect_faithful_text(sifting: Sifting<Int>, trusted: [Int]) {
   expect ending[1..].map(line => numbers_in(line)) == rows_for(lost)
 }
 
-fn expect_model(world: World, weakest: OrderKind) {
-  expect_modeled(world.sift(weakest), world, weakest, [])
-}
-
-fn expect_modeled(sifting: Sifting<Int>, world: World, weakest: OrderKind, trusted: [Int]) {
+fn expect_sifting_matches_model(world: World, weakest: OrderKind, trusting: [Int]? = none) {
+  sifting = world.sift(weakest, trusting)
+  trusted = trusting else []
   breaks = breaks_in(world, weakest)
   aside = model_aside(world.values(), breaks, trusted)
   kept = world.values().filter(sample => not aside.has(sample))
@@ -124,7 +104,7 @@ fn expect_modeled(sifting: Sifting<Int>, world: World, weakest: OrderKind, trust
     expect reason.calls.all(call => world.gives(call))
   }
 
-  expect_faithful_text(sifting, trusted)
+  expect_faithful_sifting_text(sifting, trusted)
 
   // These ask the check, and not the model.
   rest = world.check(kept)
@@ -140,72 +120,24 @@ fn expect_modeled(sifting: Sifting<Int>, world: World, weakest: OrderKind, trust
 
 test "sifting every world of two values matches the model" {
   weakest = each<OrderKind>(:total, :weak, :partial)
-  for code in 0..1 << 13 {
-    world = World {
-      equal: [0, 2].map(row => [0, 1].map(column => ((code >> (row + column)) & 1) == 1)),
-      compare: [4, 8].map(row => [0, 2].map(column => Ordering.all[(code >> (row + column)) & 3])),
-      hash: [0, u64(code >> 12)],
-    }
-
-    expect_model(world, weakest)
-  }
+  for world in worlds_of_two() { expect_sifting_matches_model(world, weakest) }
 }
 
 test "sifting nearly lawful worlds matches the model" {
   weakest = each(OrderKind.all)
-  for seed in 0..400 { expect_model(nearly_lawful(u64(seed)), weakest) }
-}
-
-// Returns a world that keeps the laws about one or two values, and is random in all else. Most of
-// its samples are set aside for laws about three, and some of those are put back.
-fn tangled(seed: u64) -> World {
-  var rng = random.new(seed)
-  values = List.filled_by(4 + rng.below(7), i => i)
-  var world = World {
-    equal: values.map(a => values.map(b => a == b)),
-    compare: values.map(a => values.map(b => Ordering.of(a, b))),
-    hash: values.map(_ => 0),
+  for seed in 0..400 {
+    expect_sifting_matches_model(nearly_lawful(u64(seed)), weakest)
   }
-
-  for _ in 0..rng.below(3 * values.size) {
-    a = 1 + rng.below(values.size - 1)
-    b = rng.below(a)
-    answer = Ordering.all[rng.below(4)]
-    is_equal = answer == :tied and rng.below(3) > 0
-    world.compare[a][b] = answer
-    world.compare[b][a] = answer.reversed()
-    world.equal[a][b] = is_equal
-    world.equal[b][a] = is_equal
-  }
-
-  world
 }
 
 test "sifting tangled worlds matches the model" {
   weakest = each(OrderKind.all)
-  for seed in 0..300 { expect_model(tangled(u64(seed)), weakest) }
-}
-
-// Returns a world of points on a line, in which neighbors are unordered or tie. Samples that were
-// set aside then often conflict only with each other, so it matters which is put back first.
-fn crowded(seed: u64) -> World {
-  var rng = random.new(seed)
-  points = List.filled_by(6 + rng.below(6), _ => rng.below(7))
-  nearby = if rng.below(4) == 0 { Ordering.tied } else { :unordered }
-  values = List.filled_by(points.size, i => i)
-  World {
-    equal: values.map(a => values.map(b => a == b)),
-    compare: values.map(a => values.map(b => {
-      gap = points[a] - points[b]
-      if a == b { Ordering.tied } else if gap.abs() <= 1 { nearby } else { Ordering.of_sign(gap) }
-    })),
-    hash: values.map(_ => 0),
-  }
+  for seed in 0..300 { expect_sifting_matches_model(tangled(u64(seed)), weakest) }
 }
 
 test "sifting crowded worlds matches the model" {
   weakest = each<OrderKind>(:total, :weak)
-  for seed in 0..1000 { expect_model(crowded(u64(seed)), weakest) }
+  for seed in 0..1000 { expect_sifting_matches_model(crowded(u64(seed)), weakest) }
 }
 
 fn worlds_from(seed: u64) -> List<World> { [nearly_lawful(seed), tangled(seed), crowded(seed)] }
@@ -217,7 +149,7 @@ test "sifting with some samples trusted matches the model" {
   for seed in 0..100 {
     for world in worlds_from(u64(seed)) {
       trusted = world.values().filter(_ => rng.below(100) < percent_trusted)
-      expect_modeled(world.sift(weakest, trusted), world, weakest, trusted)
+      expect_sifting_matches_model(world, weakest, trusted)
     }
   }
 }

@@ -1,33 +1,12 @@
-// Compares reports with a slow model, on functions whose every answer is chosen by the test.
-import laws { Call, Finding, Law, OrderKind, Ordering, Report }
+// Compares reports with a slow model, which tries every arrangement of a few values.
+import laws { Finding, Law, OrderKind, Ordering, Report }
 import random
 import ./helpers { numbers_in }
-
-// The values are the numbers from 0, and the functions look their answers up.
-pub data World { equal: List<List<Bool>>, compare: List<List<Ordering>>, hash: List<u64> }
-
-pub fn World.values(self) -> List<Int> { List.filled_by(@hash.size, i => i) }
-
-pub fn World.check(self, take samples: List<Int>) -> Report<Int> {
-  laws.check(samples, (a, b) => @equal[a][b], (a, b) => @compare[a][b], a => @hash[a])
-}
-
-pub fn World.replay(self, law: Law, values: [Int]) -> Bool {
-  law.is_broken_by(values, (a, b) => @equal[a][b], (a, b) => @compare[a][b], a => @hash[a])
-}
-
-// Returns every list of this many different values.
-pub fn World.arrangements(self, size: Int) -> List<List<Int>> {
-  if size == 0 { return [[]] }
-  @arrangements(size - 1).flat_map(start => {
-    @values().filter(value => not start.has(value)).map(value => start + [value])
-  })
-}
+import ./worlds { World, nearly_lawful, worlds_of_two }
 
 // Returns them in order of their values.
 fn World.counterexamples(self, law: Law) -> List<List<Int>> {
-  candidates = @arrangements(1) + @arrangements(2) + @arrangements(3)
-  candidates.filter(values => @replay(law, values))
+  @small_arrangements().filter(values => @replay(law, values))
 }
 
 // Follows walks of one step, then of two and so on, until one ends where it began.
@@ -68,7 +47,7 @@ fn cycle_in(report: Report<Int>) -> List<Int>? { report.values(try report.findin
 fn World.is_at_most(self, a: Int, b: Int) -> Bool { @compare[a][b] is :less | :tied }
 
 // This goes by the textbook's definitions, and not by the package's laws.
-pub fn World.kind(self) -> OrderKind {
+fn World.kind(self) -> OrderKind {
   values = @values()
   pairs = values.flat_map(a => values.map(b => (a, b)))
   is_preorder = pairs.all(((a, b)) => {
@@ -86,14 +65,6 @@ pub fn World.kind(self) -> OrderKind {
     :weak
   } else {
     :total
-  }
-}
-
-pub fn World.gives(self, call: Call) -> Bool {
-  match call {
-    :equal(a, b, answer) => @equal[a][b] == answer
-    :compare(a, b, answer) => @compare[a][b] == answer
-    :hash(a, answer) => @hash[a] == answer
   }
 }
 
@@ -118,7 +89,7 @@ fn is_enough(finding: Finding) -> Bool {
 
 // The text gives the report's own counts, positions and reason. Its samples have to be their own
 // positions, and its counts below a thousand, which would be written with a comma.
-fn expect_faithful_text(report: Report<Int>) {
+fn expect_faithful_report_text(report: Report<Int>) {
   paragraphs = "{report}".split_text("\n\n").map(part => part.lines())
   ending = match report.limiting_pair {
     some((a, b)) if a == b => ", since #{a} {a} ties with itself but doesn't equal itself."
@@ -146,7 +117,7 @@ fn expect_faithful_text(report: Report<Int>) {
   expect paragraphs[paragraphs.size - 1][1..].map(line => numbers_in(line)) == rows
 }
 
-fn expect_model(world: World) {
+fn expect_report_matches_model(world: World) {
   report = world.check(world.values())
   var blame = world.values().map(_ => 0), broken = List<Law>()
   for law in Law.all.filter(law => law != :no_cycles) {
@@ -194,61 +165,17 @@ fn expect_model(world: World) {
   }
 
   expect OrderKind.all.filter(weakest => report.meets(weakest)) == met
-  expect_faithful_text(report)
-}
-
-// Returns a lawful world with a few wrong answers, since a wholly random one breaks every law.
-pub fn nearly_lawful(seed: u64) -> World {
-  var rng = random.new(seed)
-  base = rng.below(4)
-  keys = List.filled_by(rng.below(8), _ => rng.below(8))
-  var world = World {
-    equal: keys.map(a => keys.map(b => a == b)),
-    compare: keys.map(a => keys.map(b => lawful_answer(base, a, b))),
-    hash: keys.map(key => u64(key % 3)),
-  }
-
-  if keys.is_empty() { return world }
-  for _ in 0..rng.below(4) {
-    a = rng.below(keys.size)
-    b = rng.below(keys.size)
-    answer = Ordering.all[rng.below(4)]
-    match rng.below(5) {
-      0 => world.equal[a][b] = not world.equal[a][b]
-      1 => world.hash[a] += 1
-      2 => world.compare[a][b] = answer
-      else => {
-        world.compare[a][b] = answer
-        world.compare[b][a] = answer.reversed()
-      }
-    }
-  }
-
-  world
-}
-
-// The bases are a total order, a weak one, sets of bits by inclusion, and no order at all.
-fn lawful_answer(base: Int, a: Int, b: Int) -> Ordering {
-  if base == 0 or a == b { return Ordering.of(a, b) }
-  if base == 1 { return Ordering.of(a / 2, b / 2) }
-  if base == 2 and (a & b) == min(a, b) { return Ordering.of(a, b) }
-  :unordered
+  expect_faithful_report_text(report)
 }
 
 test "every world of two values matches the model" {
-  for code in 0..1 << 13 {
-    expect_model(World {
-      equal: [0, 2].map(row => [0, 1].map(column => ((code >> (row + column)) & 1) == 1)),
-      compare: [4, 8].map(row => [0, 2].map(column => Ordering.all[(code >> (row + column)) & 3])),
-      hash: [0, u64(code >> 12)],
-    })
-  }
+  for world in worlds_of_two() { expect_report_matches_model(world) }
 }
 
 test "every comparison of three different values matches the model" {
   for code in 0..1 << 12 {
     answer = List.filled_by(6, i => Ordering.all[(code >> (2 * i)) & 3])
-    expect_model(World {
+    expect_report_matches_model(World {
       equal: [[true, false, false], [false, true, false], [false, false, true]],
       compare: [
         [:tied, answer[0], answer[1]],
@@ -261,7 +188,7 @@ test "every comparison of three different values matches the model" {
 }
 
 test "nearly lawful worlds match the model" {
-  for seed in 0..1500 { expect_model(nearly_lawful(u64(seed))) }
+  for seed in 0..1500 { expect_report_matches_model(nearly_lawful(u64(seed))) }
 }
 
 test "cycles in sparse comparisons match the model" (seed: u64) {
@@ -284,7 +211,7 @@ test "cycles in sparse comparisons match the model" (seed: u64) {
   expect world.replay(:no_cycles, report.values(cycle))
   expect cycle.positions.size == world.shortest_cycle_size()
   expect report.values(cycle) == world.earliest_shortest_cycle()
-  expect_faithful_text(report)
+  expect_faithful_report_text(report)
 }
 
 test "the earliest of many cycles that are equally short is shown" (seed: u64) {
