@@ -1,7 +1,7 @@
 // What it means to break a law, in terms of the table of answers. The check and sifting are both
 // proved against this, so keep it apart from their code.
 //
-// The lemmas `replay_agrees` and `sifting_replay_agrees` of proved.stet tie it to
+// The lemmas `replay_agrees` and `sifting_replay_agrees` in proofs/proved.stet tie it to
 // `Law.is_broken_by` and `SiftingLaw.is_broken_by`, and textbook.stet to what a textbook means by
 // an order.
 import ./answers { Answers }
