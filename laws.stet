@@ -35,7 +35,9 @@ pub type Report<T> {
   pub readonly samples: List<T>,
   // One for each broken law, in the order of `Law.all`.
   pub readonly findings: List<Finding>,
-  // This judges the comparison alone. An order can be total while the hash is wrong.
+  // This judges the comparison, and how it agrees with equality: equal values have to tie, and in a
+  // total order no others do. It can be total while the hash, or a law of equality alone, is
+  // broken.
   pub readonly order: OrderKind,
   // The positions of two samples that are unordered, if the order is partial, or that tie without
   // being equal, if it's weak.
@@ -88,7 +90,7 @@ pub fn Report.finding(self, law: Law) -> Finding? {
   @findings.first_where(finding => finding.law == law)
 }
 
-// Returns the values of a counterexample in this report.
+// Returns the values of a counterexample. The finding has to be this report's, or this may panic.
 pub fn Report.values<T: Copy>(self, finding: Finding) -> List<T> {
   claim result.size == finding.positions.size
   claim every i, position in finding.positions { identical(result[i], @samples[position]) }
@@ -195,10 +197,10 @@ pub fn Sifting.kept_values<T: Copy>(self) -> List<T> {
   @kept.map(position => @samples[position])
 }
 
-// Returns the value of a sample that stays aside.
+// Returns the value of a sample that stays aside. It has to be this sifting's, or this may panic.
 pub fn Sifting.value<T: Copy>(self, sample: SetAside) -> T { @samples[sample.position] }
 
-// Returns the values of a reason's counterexample.
+// Returns the values of a counterexample. The reason has to be this sifting's, or this may panic.
 pub fn Sifting.values<T: Copy>(self, reason: Reason) -> List<T> {
   claim result.size == reason.positions.size
   claim every i, position in reason.positions { identical(result[i], @samples[position]) }

@@ -1,4 +1,5 @@
-// Checks a thousand samples, in the cases that make each search work hardest.
+// Checks a thousand samples, in the cases that make each search work hardest, and reads the texts
+// of reports and of a sifting of that size. large_sifting.stet has the hard cases for sifting.
 import laws { Ordering, Report }
 
 const size = 1000

@@ -6,7 +6,7 @@ import laws { OrderKind, Ordering, SetAside, Sifting, SiftingLaw }
 const max_checks_per_sifting = 10
 
 // The samples are the numbers from 0.
-fn sift(
+fn timed_sift(
   size: Size,
   compare: pure fn(Int, Int) -> Ordering,
   weakest: OrderKind,
@@ -70,7 +70,7 @@ fn with_a_wildcard(a: Int, b: Int) -> Ordering {
 }
 
 fn sift_with_trust() {
-  remainders = sift(600, by_remainder, :total, time_limit: 10s, is_trusted: n => n >= 598)
+  remainders = timed_sift(600, by_remainder, :total, time_limit: 10s, is_trusted: n => n >= 598)
   if remainders.kept != [598, 599] or remainders.set_aside.size != 598 {
     panic("the trusted samples weren't left alone")
   }
@@ -83,25 +83,27 @@ fn sift_with_trust() {
   }
 
   // Every untrusted sample goes for the sake of 0. Then 0 has to go too, and they're all put back.
-  wildcard = sift(600, with_a_wildcard, :total, is_trusted: n => n <= 2)
+  wildcard = timed_sift(600, with_a_wildcard, :total, is_trusted: n => n <= 2)
   if wildcard.set_aside.map(sample => sample.position) != [0] {
     panic("the untrusted samples weren't put back")
   }
 }
 
 fn main() {
-  if "{sift(600, by_remainder, :total, time_limit: 10s)}" != remainders_text {
+  if "{timed_sift(600, by_remainder, :total, time_limit: 10s)}" != remainders_text {
     panic("the text is wrong")
   }
 
   // The check takes only quadratic time here, since no two samples can start a triple.
-  unordered = sift(2000, (a, b) => if a == b { :tied } else { :unordered }, :total)
+  unordered = timed_sift(2000, (a, b) => if a == b { :tied } else { :unordered }, :total)
   if unordered.kept != [0] {
     panic("the first of the unordered samples wasn't left alone")
   }
 
   // A third are set aside, and no search for a conflict with the many kept can stop early.
-  if sift(600, in_tied_pairs, :total).kept.size != 400 { panic("one of each pair wasn't kept") }
+  if timed_sift(600, in_tied_pairs, :total).kept.size != 400 {
+    panic("one of each pair wasn't kept")
+  }
 
   sift_with_trust()
 }
