@@ -151,6 +151,7 @@ fn count_thirds(answers: Answers, law: Law, a: Size, b: Size, edit blame: [Int])
 
   var count = 0
   for c in 0..b {
+    // The third samples before `c` are done.
     invariant count == tally(answers, law, none, [a, b], c)
 
     // Each sample has been blamed for just the violations so far that it's in.

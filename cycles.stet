@@ -108,6 +108,8 @@ fn extend_chains(
   var reached = List<Size>()
   for at, last in ends {
     invariant only_added(old chains, chains, size + 1)
+
+    // The samples that were reached are the ends of the new chains.
     invariant are_ends(chains, reached, size + 1)
 
     // Each new chain so far comes before the earliest that could go through this end.

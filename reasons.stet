@@ -68,6 +68,8 @@ pub fn first_reason(answers: Answers, laws: [SiftingLaw], sample: Size, kept: [S
   }
 
   among = joined(kept, sample)
+
+  // An accusation holds the sample anyway, so adding it to the others changes nothing.
   prove every law: SiftingLaw, positions: List<Size> {
     accuses(answers, law, positions, sample, among)
       == accuses(answers, law, positions, sample, kept)

@@ -67,8 +67,6 @@ spec fn conflict_size(law: SiftingLaw) -> Int {
 pub proof fn conflicts_have_one_size(answers: Answers, law: SiftingLaw, set: [Int]) {
   about is_conflict(answers, law, set)
   claim if is_conflict(answers, law, set) { set.size == conflict_size(law) }
-
-  if law is :checked(checked) { violation_counts.only_one_size_counts(answers, checked, set) }
 }
 
 pub proof fn full_conflict_counts_once(

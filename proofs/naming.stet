@@ -97,8 +97,9 @@ spec fn are_settled(
 proof fn positions_tell_apart(a: Size, first: [u8], b: Size, second: [u8]) {
   claim a == b or with_position(a, first) != with_position(b, second)
 
-  // Different positions print differently, and the space keeps each apart from its text.
-  distinct_ints_print_differently(a, b)
+  distinct_ints_print_differently(a, b)  // Different positions print differently.
+
+  // The space keeps each position apart from its text.
   joined_parts_match("#" + signed_decimal(a), first, ' ', "#" + signed_decimal(b), second)
 }
 
@@ -107,5 +108,6 @@ pub proof fn position_is_read_first(names: Names, a: Size, after_a: [u8], b: Siz
   require names.is_positioned(a), names.is_positioned(b)
   claim a == b or names.name(a) + after_a != names.name(b) + after_b
 
+  // What follows is just more text after the position.
   positions_tell_apart(a, names.texts[a] + after_a, b, names.texts[b] + after_b)
 }

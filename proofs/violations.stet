@@ -17,7 +17,7 @@ proof fn shortest_cycle_has_no_repeats(answers: Answers, cycle: [Size]) {
   } by {
     if cycle[i] == cycle[j] {
       repeat_closes_a_cycle(answers, cycle, j, i)
-      prove comes_no_later(cycle, cycle[j..i])
+      prove comes_no_later(cycle, cycle[j..i])  // That can't be, since the part is shorter.
     }
   }
 }
