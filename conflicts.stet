@@ -1,7 +1,6 @@
 // Counts the conflicts that each sample is in, as sifting sets samples aside.
 //
 // A conflict is a law and a set of different samples that breaks it, however they're arranged.
-
 import ./answers { Answers }
 import ./blame
 import ./breaking { breaks_sifting_law }

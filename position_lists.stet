@@ -1,4 +1,5 @@
-// What the claims say of lists of positions, and how one grows.
+// Lists of samples' positions: the terms that claims use for them, and a way to add to a rising
+// one.
 
 // The positions are in rising order, and each is below `size`.
 pub spec fn is_rising(size: Int, samples: [Size]) -> Bool {

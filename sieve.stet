@@ -20,7 +20,7 @@ import ./trust {
 pub data SetAside { position: Size, reason: Reason }
 
 // The reason is the first needed law that the sample breaks, alone or with kept samples that are
-// its peers, and the earliest such counterexample.
+// its peers, and the earliest such counterexample. So a trusted sample's holds only trusted ones.
 pub spec fn has_first_reason(
   answers: Answers,
   weakest: OrderKind,
@@ -70,12 +70,8 @@ pub fn separate(
       has_first_reason(answers, weakest, trusted, kept, sample)
     }
 
-    reason = reasons.first_reason(
-      answers,
-      laws,
-      position,
-      trust.peers_of(position, kept, trusted),
-    ) else {
+    peers = trust.peers_of(position, kept, trusted)
+    reason = reasons.first_reason(answers, laws, position, peers) else {
       prove false  // The kept samples have only grown since this one was refused.
       panic("the sample has no reason to stay aside")
     }
